@@ -1,0 +1,14 @@
+# Notes
+
+## Open questions about the spec
+- It doesn't say how large a lake may be. The maker draws lakes of 1 to 9 squares, so that every number is one digit. Readers aren't told that and don't need it: the solution is the only one even among lakes of any size.
+- It doesn't say what the grades are. There are three, by the kind of reasoning that a puzzle needs.
+- SVG has no pages. The booklet is one file, with A4 pages one below the other.
+
+## Rules that must always hold
+1. Every square belongs to a lake whose area equals its number.
+2. Lakes of equal area never share a side.
+3. A puzzle has exactly one solution, even allowing for extra lakes that contain no printed clue.
+4. A key shows the solution of its puzzle, and highlights just the lakes that have no clue.
+5. A grade is honest: its reasoning finishes the puzzle, and that of an easier grade doesn't.
+6. The same seed and options make the same booklet.
