@@ -1,0 +1,47 @@
+// The rules of the puzzle. The claims about puzzles all rest on `is_solution`.
+import ./grid { Grid }
+
+// The area of a lake that this program draws. The rules themselves allow any area.
+pub const max_digit = 9
+
+pub type Digit = Int where 1 <= it <= max_digit
+
+// Every square of a lake shows the lake's area, and no square on its shore shows the same number.
+pub spec fn is_lake(grid: Grid, numbers: [Int], start: Int, lake: [Int]) -> Bool {
+  grid.is_region(start, lake) and every a in lake {
+    grid.has(a)
+      and numbers.get(a) == lake.size
+      and every b in grid.neighbors[a] { lake.has(b) or numbers.get(b) != lake.size }
+  }
+}
+
+// Every square belongs to a lake.
+pub spec fn is_solution(grid: Grid, numbers: [Int]) -> Bool {
+  opaque
+  numbers.size == grid.area() and every square in 0..numbers.size {
+    any lake: List<Int> { is_lake(grid, numbers, square, lake) }
+  }
+}
+
+// Returns the squares that are joined to `start` by equal numbers.
+pub fn lake_at(grid: Grid, numbers: [Int], start: Int) -> List<Int> {
+  require 0 <= start < numbers.size
+  claim if result.size == numbers[start] { is_lake(grid, numbers, start, result) }
+
+  grid.flood(start, Int.max_value(), square => numbers.get(square) == numbers[start])
+}
+
+pub fn follows_rules(grid: Grid, numbers: [Int]) -> Bool {
+  claim if result { is_solution(grid, numbers) }
+
+  if numbers.size != grid.area() { return false }
+  for square, number in numbers {
+    invariant every done in 0..square {
+      any lake: List<Int> { is_lake(grid, numbers, done, lake) }
+    }
+
+    if lake_at(grid, numbers, square).size != number { return false }
+  }
+
+  true
+}
