@@ -89,3 +89,18 @@ pub inline fn Grid.flood(self, start: Int, limit: Int, is_open: fn(Int) -> Bool)
 
   region
 }
+
+// Returns the squares just outside a region.
+pub fn Grid.shore(self, region: [Int]) -> List<Int> {
+  claim every square in result { @has(square) }
+  claim every a in region {
+    @has(a) and every b in @neighbors[a] { region.has(b) or result.has(b) }
+  }
+
+  var shore = List<Int>()
+  for square in region.flat_map(inside => @neighbors[inside]) {
+    if not region.has(square) { shore.push_unique(square) }
+  }
+
+  shore
+}

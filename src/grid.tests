@@ -14,3 +14,5 @@ test "a flood stops at its limit" {
   limit = each(1..=9)
   expect Grid(3, 3).flood(4, limit, _ => true).size == limit
 }
+
+test "a shore lists each square once" { expect Grid(3, 3).shore([0, 1, 3]) == [2, 4, 6] }
