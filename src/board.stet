@@ -1,0 +1,146 @@
+// A grid that's partly filled in, and how its lakes can grow, merge or be shut in.
+import ./grid { Grid }
+import ./rules { Digit, is_lake, is_solution }
+
+pub type Board { pub readonly grid: Frozen<Grid>, pub readonly cells: List<Digit?> }
+  claim @cells.size == @grid.area()
+
+// A number that's written in a square, or might be.
+pub data Move { square: Int, digit: Digit }
+
+pub spec fn Move.is_in(self, numbers: [Int]) -> Bool { numbers.get(@square) == Int(@digit) }
+
+// A solution keeps what's written on the board. Its other lakes may be anywhere, and of any size.
+pub spec fn Board.is_solved_by(self, numbers: [Int]) -> Bool {
+  is_solution(@grid, numbers) and numbers.size == @cells.size and every square, cell in @cells {
+    if cell is some(digit) { numbers[square] == digit }
+  }
+}
+
+pub fn Board.new(take grid: Grid, take cells: List<Digit?>) -> Board {
+  require cells.size == grid.area()
+
+  Board { grid: Frozen.of(grid), cells }
+}
+
+pub fn Board.write(edit self, move: Move) {
+  claim every numbers: List<Int> {
+    if (old self).is_solved_by(numbers) and move.is_in(numbers) { @is_solved_by(numbers) }
+  }
+
+  @cells[move.square] = move.digit
+}
+
+pub fn Board.erase(edit self, square: Int) { @cells[square] = none }
+
+pub fn Board.is_blank(self, square: Int) -> Bool { @cells[square] is none }
+
+// A pond is the part of a lake that's known so far. This returns the one that a move would be in,
+// after merging with the equal numbers around it. It stops at one square too many.
+pub fn Board.pond(self, move: Move) -> List<Int> {
+  claim result.has(move.square)
+  claim every numbers: List<Int> {
+    if @is_solved_by(numbers) and move.is_in(numbers) { result.size <= move.digit }
+  }
+
+  pond = @grid.flood(move.square, move.digit + 1, square => @cells[square] == move.digit)
+  prove every numbers: List<Int> {
+    if @is_solved_by(numbers) and move.is_in(numbers) { pond.size <= move.digit }
+  } by {
+    pond_is_within_lake(@grid, numbers, move, pond)
+  }
+
+  pond
+}
+
+// Returns false if the square has another number, or if the move would overfill a lake.
+pub fn Board.fits(self, move: Move) -> Bool {
+  claim every numbers: List<Int> {
+    if @is_solved_by(numbers) and move.is_in(numbers) { result }
+  }
+
+  if @cells[move.square] is some(digit) { return digit == move.digit }
+  @pond(move).size <= move.digit
+}
+
+// Returns squares that a move's lake could spread over without using `dam`, or none if there are
+// too few of them, so that the lake would be shut in.
+pub fn Board.room(self, move: Move, dam: Int? = none) -> List<Int>? {
+  claim every numbers: List<Int> {
+    if result is none and @is_solved_by(numbers) and move.is_in(numbers) {
+      dam is some(square) and Move { ..move, square }.is_in(numbers)
+    }
+  }
+
+  room =
+    @grid.flood(move.square, move.digit, square => square != dam and @fits(Move { ..move, square }))
+  if room.size >= move.digit { return room }
+
+  prove every numbers: List<Int> {
+    if @is_solved_by(numbers) and move.is_in(numbers) {
+      dam is some(square) and Move { ..move, square }.is_in(numbers)
+    }
+  } by {
+    lake_spills_out(@grid, numbers, move, room)
+  }
+
+  none
+}
+
+// Equal numbers that are joined together are no more than their lake holds.
+proof fn pond_is_within_lake(grid: Grid, numbers: [Int], move: Move, pond: [Int]) {
+  require is_solution(grid, numbers), grid.is_region(move.square, pond)
+  require every square in pond { Move { ..move, square }.is_in(numbers) }
+  claim pond.size <= move.digit
+
+  prove any lake: List<Int> { is_lake(grid, numbers, move.square, lake) }
+  prove every lake: List<Int> {
+    if is_lake(grid, numbers, move.square, lake) { pond.size <= move.digit }
+  } by {
+    region_is_enclosed(grid, move.square, pond, lake)
+  }
+}
+
+// A lake that starts among too few squares goes on into one beside them.
+pub proof fn lake_spills_out(grid: Grid, numbers: [Int], move: Move, squares: [Int]) {
+  require is_solution(grid, numbers), move.is_in(numbers)
+  require squares.has(move.square), squares.size < move.digit
+  claim spills_out(grid, numbers, move.digit, squares)
+
+  prove any lake: List<Int> { is_lake(grid, numbers, move.square, lake) }
+
+  if not spills_out(grid, numbers, move.digit, squares) {
+    prove every lake: List<Int> {
+      if is_lake(grid, numbers, move.square, lake) { lake.size <= squares.size }
+    } by {
+      region_is_enclosed(grid, move.square, lake, squares)
+    }
+  }
+}
+
+pub spec fn spills_out(grid: Grid, numbers: [Int], digit: Digit, squares: [Int]) -> Bool {
+  any inside in squares {
+    grid.has(inside) and any square in grid.neighbors[inside] {
+      not squares.has(square) and Move { square, digit }.is_in(numbers)
+    }
+  }
+}
+
+// A region that starts in an enclosure, and never steps out of it, is no larger than the enclosure.
+proof fn region_is_enclosed(grid: Grid, start: Int, region: [Int], enclosure: [Int]) {
+  require grid.is_region(start, region), enclosure.has(start)
+  require every a in enclosure {
+    every b in region {
+      if grid.touches(a, b) { enclosure.has(b) }
+    }
+  }
+
+  claim every square in region { enclosure.has(square) }
+  claim region.size <= enclosure.size
+
+  if region.size > 1 {
+    region_is_enclosed(grid, start, region[..region.size - 1], enclosure)
+  }
+
+  pigeonhole(region, square => square, enclosure)
+}
