@@ -1,6 +1,7 @@
 // A grid that's partly filled in, and how its lakes can grow, merge or be shut in.
 import ./grid { Grid }
-import ./rules { Digit, is_lake, is_solution }
+import ./lemmas
+import ./rules { Digit, is_solution }
 
 pub type Board { pub readonly grid: Frozen<Grid>, pub readonly cells: List<Digit?> }
   claim @cells.size == @grid.area()
@@ -47,7 +48,7 @@ pub fn Board.pond(self, move: Move) -> List<Int> {
   prove every numbers: List<Int> {
     if @is_solved_by(numbers) and move.is_in(numbers) { pond.size <= move.digit }
   } by {
-    pond_is_within_lake(@grid, numbers, move, pond)
+    lemmas.pond_is_within_lake(@grid, numbers, move.square, pond)
   }
 
   pond
@@ -81,66 +82,8 @@ pub fn Board.room(self, move: Move, dam: Int? = none) -> List<Int>? {
       dam is some(square) and Move { ..move, square }.is_in(numbers)
     }
   } by {
-    lake_spills_out(@grid, numbers, move, room)
+    lemmas.lake_spills_out(@grid, numbers, move.square, room)
   }
 
   none
-}
-
-// Equal numbers that are joined together are no more than their lake holds.
-proof fn pond_is_within_lake(grid: Grid, numbers: [Int], move: Move, pond: [Int]) {
-  require is_solution(grid, numbers), grid.is_region(move.square, pond)
-  require every square in pond { Move { ..move, square }.is_in(numbers) }
-  claim pond.size <= move.digit
-
-  prove any lake: List<Int> { is_lake(grid, numbers, move.square, lake) }
-  prove every lake: List<Int> {
-    if is_lake(grid, numbers, move.square, lake) { pond.size <= move.digit }
-  } by {
-    region_is_enclosed(grid, move.square, pond, lake)
-  }
-}
-
-// A lake that starts among too few squares goes on into one beside them.
-pub proof fn lake_spills_out(grid: Grid, numbers: [Int], move: Move, squares: [Int]) {
-  require is_solution(grid, numbers), move.is_in(numbers)
-  require squares.has(move.square), squares.size < move.digit
-  claim spills_out(grid, numbers, move.digit, squares)
-
-  prove any lake: List<Int> { is_lake(grid, numbers, move.square, lake) }
-
-  if not spills_out(grid, numbers, move.digit, squares) {
-    prove every lake: List<Int> {
-      if is_lake(grid, numbers, move.square, lake) { lake.size <= squares.size }
-    } by {
-      region_is_enclosed(grid, move.square, lake, squares)
-    }
-  }
-}
-
-pub spec fn spills_out(grid: Grid, numbers: [Int], digit: Digit, squares: [Int]) -> Bool {
-  any inside in squares {
-    grid.has(inside) and any square in grid.neighbors[inside] {
-      not squares.has(square) and Move { square, digit }.is_in(numbers)
-    }
-  }
-}
-
-// A region that starts in an enclosure, and never steps out of it, is no larger than the enclosure.
-proof fn region_is_enclosed(grid: Grid, start: Int, region: [Int], enclosure: [Int]) {
-  require grid.is_region(start, region), enclosure.has(start)
-  require every a in enclosure {
-    every b in region {
-      if grid.touches(a, b) { enclosure.has(b) }
-    }
-  }
-
-  claim every square in region { enclosure.has(square) }
-  claim region.size <= enclosure.size
-
-  if region.size > 1 {
-    region_is_enclosed(grid, start, region[..region.size - 1], enclosure)
-  }
-
-  pigeonhole(region, square => square, enclosure)
 }
