@@ -1,4 +1,5 @@
 // A slow model of the puzzle, written from the spec. It calls none of the program's code.
+import ./rules { Digit }
 
 // Returns every way to number a small grid. It tries each set of walls between the squares, writes
 // each lake's area in it, and keeps the grids in which no wall stands between equal numbers.
@@ -26,6 +27,14 @@ pub fn all_solutions(width: Int, height: Int) -> List<List<Int>> {
   }
 
   solutions
+}
+
+pub fn keeps(numbers: [Int], clues: [Digit?]) -> Bool {
+  for square, clue in clues {
+    if clue is some(digit) and numbers[square] != digit { return false }
+  }
+
+  true
 }
 
 expect all_solutions(3, 1) == [[3, 3, 3], [1, 2, 2], [2, 2, 1]]

@@ -1,0 +1,110 @@
+// Solves a puzzle as a reader would. It only writes a number that every solution has, so a puzzle
+// that it finishes has no second solution.
+import ./board { Board, Move }
+import ./choices { is_exhaustive }
+
+// How far a reader is expected to follow a supposition, in forced moves.
+const max_chain = 8
+
+pub table Grade | easier: Grade? {
+  easy          | none
+  medium        | :easy
+  hard          | :medium
+}
+
+// Returns the board with all that a grade's reasoning can fill in.
+pub fn solve(take board: Board, grade: Grade) -> Board {
+  claim every numbers: List<Int> {
+    if (old board).is_solved_by(numbers) { result.is_solved_by(numbers) }
+  }
+
+  squares = board.grid.squares()
+  while advance(edit board, squares, grade) {}
+  board
+}
+
+// Looks at some squares and writes the moves that they force, by the easiest reasoning that gets
+// anywhere. Returns false if it's stuck.
+pub fn advance(edit board: Board, squares: [Int], grade: Grade) -> Bool {
+  claim every numbers: List<Int> {
+    if (old board).is_solved_by(numbers) { board.is_solved_by(numbers) }
+  }
+
+  if grade.easier is some(easier) and advance(edit board, squares, easier) { return true }
+
+  var has_moved = false
+  for square in squares {
+    if choices_at(board, square, grade) is some([move]) {
+      board.write(move)
+      has_moved = true
+
+      // Supposing is slow, and easier moves are likely to follow this one.
+      if grade is :hard { break }
+    }
+  }
+
+  has_moved
+}
+
+fn choices_at(board: Board, square: Int, grade: Grade) -> List<Move>? {
+  claim if result is some(moves) { is_exhaustive(board, moves) }
+
+  match grade {
+    :easy => choices.at_a_glance(board, square)
+    :medium => choices.by_counting(board, square)
+    :hard => by_supposing(board, square)
+  }
+}
+
+// Tries each choice, and drops the dead ends. Returns none as soon as two have survived.
+fn by_supposing(board: Board, square: Int) -> List<Move>? {
+  claim if result is some(moves) { is_exhaustive(board, moves) }
+
+  candidates = try choices.by_counting(board, square)
+  var survivors = List<Move>()
+  for at, move in candidates {
+    invariant every numbers: List<Int> {
+      every i in 0..at {
+        if board.is_solved_by(numbers) and candidates[i].is_in(numbers) {
+          survivors.has(candidates[i])
+        }
+      }
+    }
+
+    if not is_dead_end(board, move) { survivors.push(move) }
+    if survivors.size > 1 { return none }
+  }
+
+  survivors
+}
+
+// Supposes a move, and follows what it forces nearby, to see if some square runs out of choices.
+fn is_dead_end(board: Board, move: Move) -> Bool {
+  claim every numbers: List<Int> {
+    if board.is_solved_by(numbers) and move.is_in(numbers) { not result }
+  }
+
+  var trial = copy board, chain: List<Int> = [move.square]
+  trial.write(move)
+  for link in 0..max_chain + 1 {
+    invariant every numbers: List<Int> {
+      if board.is_solved_by(numbers) and move.is_in(numbers) { trial.is_solved_by(numbers) }
+    }
+
+    written = chain.get(link) else break
+    for square in [written] + board.grid.neighbors[written] {
+      invariant every numbers: List<Int> {
+        if board.is_solved_by(numbers) and move.is_in(numbers) { trial.is_solved_by(numbers) }
+      }
+
+      moves = choices.by_counting(trial, square) else continue
+      if moves.is_empty() { return true }
+      if moves is [forced] and chain.size <= max_chain {
+        trial.write(forced)
+        chain.push(forced.square)
+      }
+    }
+  }
+
+  false
+}
