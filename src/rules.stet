@@ -45,3 +45,8 @@ pub fn follows_rules(grid: Grid, numbers: [Int]) -> Bool {
 
   true
 }
+
+// Returns each lake's squares, in the reading order of their first squares.
+pub fn lakes(grid: Grid, numbers: [Int]) -> List<List<Int>> {
+  grid.squares().map(square => lake_at(grid, numbers, square)).filter(lake => lake.min() == lake[0])
+}

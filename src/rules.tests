@@ -25,3 +25,7 @@ test "every square needs one positive number" {
   expect not follows_rules(Grid(1, 1), [1, 1])
   expect not follows_rules(Grid(1, 1), [each(0, -1)])
 }
+
+test "each lake is listed once" {
+  expect lakes(Grid(3, 2), [1, 3, 3, 2, 2, 3]) == [[0], [1, 2, 5], [3, 4]]
+}

@@ -1,0 +1,49 @@
+// A puzzle that's fit to print.
+import ./board { Board }
+import ./rules
+import ./solver { Grade }
+
+pub type Puzzle {
+  pub readonly clues: Board,
+  pub readonly solution: List<Int>,
+  pub readonly grade: Grade,
+}
+  claim @clues.is_solved_by(@solution)
+  // There's no other solution, whatever lakes it might add without a clue.
+  claim every other: List<Int> {
+    if @clues.is_solved_by(other) { other == @solution }
+  }
+
+// Solves some clues, and gives them the easiest grade whose reasoning is enough. Returns none if no
+// grade's is.
+pub fn Puzzle.of(clues: Board) -> Puzzle? {
+  for grade in Grade.all {
+    if solution_by(clues, grade) is some(solution) { return Puzzle { clues, solution, grade } }
+  }
+
+  none
+}
+
+fn solution_by(clues: Board, grade: Grade) -> List<Int>? {
+  claim if result is some(solution) { clues.is_solved_by(solution) }
+  claim every other: List<Int> {
+    if result is some(solution) and clues.is_solved_by(other) { other == solution }
+  }
+
+  cells = solver.solve(clues, grade).cells
+  var numbers = List<Int>()
+  for square, cell in cells {
+    digit = try cell
+    if clues.cells[square] is some(clue) and clue != digit { return none }
+    numbers.push(digit)
+  }
+
+  if rules.follows_rules(clues.grid, numbers) { numbers } else { none }
+}
+
+pub fn Puzzle.lakes(self) -> List<List<Int>> { rules.lakes(@clues.grid, @solution) }
+
+// Returns the lakes that contain no printed clue.
+pub fn Puzzle.hidden_lakes(self) -> List<List<Int>> {
+  @lakes().filter(lake => lake.all(square => @clues.is_blank(square)))
+}
