@@ -22,13 +22,23 @@ fn draw_lakes(grid: Grid, edit numbers: [Int], take dry: List<Int>, edit rng: Rn
     target = target_areas[rng.below(target_areas.size)]
     var lake: List<Int> = [spring]
     while lake.size < target {
-      next = rng.choice(grid.shore(lake).filter(square => dry.has(square))) else break
+      next = rng.choice(outlets(grid, lake, dry)) else break
       lake.push(next)
     }
 
     for square in lake { numbers[square] = lake.size }
     dry.retain(square => not lake.has(square))
   }
+}
+
+// Returns the squares that a new lake may grow into. It winds on from its newest square if it can,
+// since a round lake needs a clue in nearly every square to fix its shape.
+fn outlets(grid: Grid, lake: [Int], dry: [Int]) -> List<Int> {
+  open = grid.shore(lake).filter(square => dry.has(square))
+  onward = open.filter(
+    square => grid.neighbors[square].filter(other => lake.has(other)) == lake.last_items(1)
+  )
+  if onward.is_empty() { open } else { onward }
 }
 
 // Returns the squares of the lakes that meet an equal one.

@@ -1,0 +1,37 @@
+import ./model
+
+fn made(grid: Grid, grade: Grade, seed: Int) -> Puzzle {
+  var rng = random.new(seed)
+  make(grid, grade, edit rng) else panic("no puzzle was found")
+}
+
+test "the model finds just one solution to a small puzzle" {
+  (width, height) = each((3, 3), (5, 2), (12, 1))
+  solutions = model.all_solutions(width, height)
+  for seed in 0..10 {
+    for grade in Grade.all {
+      puzzle = made(Grid(width, height), grade, seed)
+      found = solutions.filter(numbers => model.keeps(numbers, puzzle.clues.cells))
+      expect found == [puzzle.solution]
+    }
+  }
+}
+
+test "a puzzle needs its grade's reasoning, and no more" {
+  grade = each(Grade.all)
+  clues = made(Grid(7, 6), grade, each(0..3)).clues
+  expect not solver.solve(clues, grade).cells.has(none)
+  if grade.easier is some(easier) { expect solver.solve(clues, easier).cells.has(none) }
+}
+
+test "a puzzle leaves plenty to fill in, and hides more than ones" {
+  puzzle = made(Grid(8, 8), each(Grade.all), each(0..3))
+  expect puzzle.clues.cells.count(cell => cell is none) >= 24
+  expect 1 <= puzzle.hidden_lakes().size <= 4
+  expect puzzle.hidden_lakes().any(lake => lake.size > 1)
+}
+
+test "the maker gives up on a grid that's too small for the grade" {
+  var rng = random.new(1)
+  expect make(Grid(1, 1), :hard, edit rng) is none
+}
