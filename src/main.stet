@@ -2,6 +2,7 @@ import cli
 import io
 import ./booklet { Plan }
 import ./grid { Side }
+import ./pages
 import ./plain_text
 import ./solver { Grade }
 
@@ -13,6 +14,7 @@ data Options {
   width: Side?,         // squares across (default 7, 9 or 11, by grade)
   height: Side?,        // squares down (default the same as the width)
   seed: Int?,           // make the booklet that has this seed on it (default a new one)
+  text: Bool,           // write plain text, in place of SVG
 }
 
 Options is cli.Cli {
@@ -39,8 +41,8 @@ fn main() -> u8 {
   options = cli.read<Options>("lakes") catch e { return cli.report(e) }
   seed = options.seed else Random.below(1_000_000_000)
   book = booklet.make(options.plans(), seed) catch e { return io.report(1, "lakes: {e}") }
-  text = plain_text.render(book)
-  io.save_or_print(options.out?.path(), add => add(text)) catch e {
+  output = if options.text { plain_text.render(book) } else { pages.render(book) }
+  io.save_or_print(options.out?.path(), add => add(output)) catch e {
     return io.report(1, "lakes: {e}")
   }
 

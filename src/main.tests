@@ -16,19 +16,19 @@ fn headings(text: Str) -> Text {
 
 test "the chosen grades come once each, easiest first" with scenarios {
   with_tool(() => {
-    expect headings(printed("-s 1 -n 1 --width 4"))
+    expect headings(printed("--text -s 1 -n 1 --width 4"))
       == "Puzzle 1, easy; Puzzle 2, medium; Puzzle 3, hard"
-    expect headings(printed("-s 1 -n 2 --width 4 -g hard -g easy -g hard"))
+    expect headings(printed("--text -s 1 -n 2 --width 4 -g hard -g easy -g hard"))
       == "Puzzle 1, easy; Puzzle 2, easy; Puzzle 3, hard; Puzzle 4, hard"
   })
 }
 
 test "the seed on a booklet makes it again" with scenarios {
   with_tool(() => {
-    first = printed("-n 1 --width 4")
+    first = printed("--text -n 1 --width 4")
     seed = first.lines()[0].words().last() else panic("the title ends with the seed")
-    expect printed("-n 1 --width 4 -s {seed}") == first
-    expect printed("-n 1 --width 4 -s -1").lines()[1..] != first.lines()[1..]
+    expect printed("--text -n 1 --width 4 -s {seed}") == first
+    expect printed("--text -n 1 --width 4 -s -1").lines()[1..] != first.lines()[1..]
   })
 }
 

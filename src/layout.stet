@@ -1,0 +1,58 @@
+// Decides where grids go on an A4 page. Lengths are in tenths of a millimeter.
+import ./drawing { Frame }
+import ./grid { Side }
+
+pub const page_width = 2100
+pub const page_height = 2970
+
+// The part of a page between its heading and its footer.
+pub const body = Frame { x: 150, y: 330, width: 1800, height: 2430 }
+
+// Each grid has this much room above it, for its caption.
+const caption_height = 130
+const gutter = 110
+const max_square = 140
+
+pub data Layout { columns: Int, rows: Int }
+
+const layouts = [(1, 1), (1, 2), (2, 1), (2, 2), (2, 3), (3, 4)].map(((columns, rows)) => Layout {
+  columns,
+  rows,
+})
+
+// Chooses the layout that puts `count` grids on the fewest pages, and then the one with the largest
+// squares. A grid has a page to itself if sharing one would make them smaller than `min_square`.
+pub fn choose(count: Int, width: Side, height: Side, min_square: Int) -> Layout {
+  roomy = layouts.filter(layout => layout.square(width, height) >= min_square)
+  best = roomy.min_by(layout => (count.ceil_div(layout.per_page()), -layout.square(width, height)))
+  best else Layout { columns: 1, rows: 1 }
+}
+
+pub fn Layout.per_page(self) -> Int { @columns * @rows }
+
+// Returns the frame of a page's grid, in the middle of its slot.
+pub fn Layout.frame(self, position: Int, width: Side, height: Side) -> Frame {
+  slot = @slot(position)
+  square = @square(width, height)
+  Frame {
+    x: slot.x + (slot.width - width * square) / 2,
+    y: slot.y + (slot.height - height * square) / 2,
+    width: width * square,
+    height: height * square,
+  }
+}
+
+fn Layout.square(self, width: Side, height: Side) -> Int {
+  slot = @slot(0)
+  min(min(slot.width / width, slot.height / height), max_square)
+}
+
+fn Layout.slot(self, position: Int) -> Frame {
+  (across, down) = ((body.width + gutter) / @columns, body.height / @rows)
+  Frame {
+    x: body.x + position % @columns * across,
+    y: body.y + position / @columns * down + caption_height,
+    width: across - gutter,
+    height: down - caption_height,
+  }
+}

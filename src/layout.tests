@@ -1,0 +1,19 @@
+test "grids and their captions stay on the page, and apart" (width: Side, height: Side, count: u8) {
+  layout = choose(Int(count) + 1, width, height, each(40, 90))
+  frames = List.filled_by(layout.per_page(), position => layout.frame(position, width, height))
+  for at, frame in frames {
+    top = frame.y - caption_height
+    expect frame.width >= 40 * width and frame.width * height == frame.height * width
+    expect frame.x >= body.x and frame.x + frame.width <= body.x + body.width
+    expect top >= body.y and frame.y + frame.height <= body.y + body.height
+    expect frames[..at].all(
+      other => other.x + other.width < frame.x or other.y + other.height <= top
+    )
+  }
+}
+
+test "larger grids get more of the page" {
+  expect choose(4, 7, 7, 90).per_page() == 4
+  expect choose(4, 11, 11, 90).per_page() == 2
+  expect choose(4, 30, 30, 90).per_page() == 1
+}

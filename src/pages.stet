@@ -1,0 +1,101 @@
+// Sets a booklet as one SVG picture, with A4 pages one below the other.
+import markup
+import ./booklet { Booklet, title }
+import ./drawing { Frame, ink }
+import ./layout { body, page_height, page_width }
+import ./puzzle { Puzzle }
+import ./solver { Grade }
+
+// A puzzle's squares have to be large enough to write in, and a key's only to read.
+table View | min_square: Int {
+  clues    | 90
+  key      | 40
+}
+
+// A puzzle with its number in the booklet.
+data Entry { number: Int, puzzle: Puzzle }
+
+table heading(grade: Grade) -> Str {
+  :easy   => "Easy"
+  :medium => "Medium"
+  :hard   => "Hard"
+}
+
+table advice(grade: Grade) -> Str {
+  :easy   => "Look for a lake with only one way to grow, and for small gaps that are shut in."
+  :medium => "Count the room that a lake needs. Is there a square that it can’t do without?"
+  :hard   => "When nothing is forced, suppose a number, and follow it until something breaks."
+}
+
+const key_advice = "Gold marks the hidden lakes, which had no clue at all. The clues are in bold."
+
+pub fn render(book: Booklet) -> Text {
+  entries =
+    List.filled_by(book.puzzles.size, at => Entry { number: at + 1, puzzle: book.puzzles[at] })
+  var pages = List<Html>()
+  for group in entries.chunks_by(entry => entry.puzzle.grade) {
+    grade = group[0].puzzle.grade
+    pages += section(heading(grade), advice(grade), group, :clues)
+  }
+
+  pages += section("Keys", key_advice, entries, :key)
+  bind(pages, book.seed)
+}
+
+// Returns as many pages as the entries need.
+fn section(name: Str, note: Str, entries: [Entry], view: View) -> List<Html> {
+  width = entries.map(entry => entry.puzzle.clues.grid.width).max() else return []
+  height = entries.map(entry => entry.puzzle.clues.grid.height).max() else return []
+  chosen = layout.choose(entries.size, width, height, view.min_square)
+  entries.chunks(chosen.per_page()).map(on_page => {
+    var page: Html = """
+      <text x='{body.x}' y='220' font-size='90' font-family='Georgia, serif'>{name}</text>
+      <text x='{body.x}' y='295' font-size='38'>{note}</text>
+
+      """
+    for position, entry in on_page {
+      grid = entry.puzzle.clues.grid
+      page.add(figure(entry, view, chosen.frame(position, grid.width, grid.height)))
+    }
+
+    page
+  })
+}
+
+fn figure(entry: Entry, view: View, frame: Frame) -> Html {
+  (caption, picture) = match view {
+    :clues => ("Puzzle {entry.number}", drawing.clues(entry.puzzle, frame))
+    :key => ("Key {entry.number}", drawing.key(entry.puzzle, frame))
+  }
+
+  """
+    <text x='{frame.x}' y='{frame.y - 25}' font-size='40' font-weight='bold'>{caption}</text>
+    {picture}
+    """
+}
+
+// The style makes a browser print one page to a sheet. Html allows none in an SVG, so this is Text.
+fn bind(pages: [Html], seed: Int) -> Text {
+  sheets = List.filled_by(pages.size, at => sheet(pages[at], at, seed))
+  height = pages.size * page_height
+  """
+    <svg xmlns='http://www.w3.org/2000/svg' width='{page_width / 10}mm' height='{height / 10}mm'
+      viewBox='0 0 {page_width} {height}' font-family='Helvetica, Arial, sans-serif' fill='{ink}'>
+    <title>{title}</title>
+    <style>@page \{ size: 210mm 297mm; margin: 0 }</style>
+    {Html.join(sheets).xml()}</svg>
+
+    """
+}
+
+fn sheet(page: Html, index: Int, seed: Int) -> Html {
+  footer = page_height - 110
+  """
+    <svg y='{index * page_height}' width='{page_width}' height='{page_height}'>
+    <rect width='{page_width}' height='{page_height}' fill='white'/>
+    {page}<text x='{body.x}' y='{footer}' font-size='30'>{title}, seed {seed}</text>
+    <text x='{body.x + body.width}' y='{footer}' font-size='30' text-anchor='end'>{index + 1}</text>
+    </svg>
+
+    """
+}
