@@ -14,6 +14,19 @@ const water = "#e6f3fa"
 // This is darker than the water, so that it stands out when printed in gray too.
 const gold = "#f7bd45"
 
+// The larger a lake, the deeper its blue. A lake of one square is gold, like an island.
+const depths: List<Text> = [
+  gold,
+  "#d9eef7",
+  "#b9dff0",
+  "#96cde8",
+  "#71b7dc",
+  "#4f9fcd",
+  "#3686ba",
+  "#266ca1",
+  "#1c5484",
+]
+
 pub data Frame { x: Int, y: Int, width: Int, height: Int }
 
 pub fn clues(puzzle: Puzzle, frame: Frame) -> Html {
@@ -35,6 +48,16 @@ pub fn key(puzzle: Puzzle, frame: Frame) -> Html {
     clue_digits(puzzle),
     "<g fill='{pencil}'>{answers}</g>\n",
   ])
+}
+
+// Shows a solution by color alone.
+pub fn map(grid: Grid, numbers: [Int], frame: Frame) -> Html {
+  var layers = List<Html>()
+  for at, color in depths {
+    layers.push(paint(grid, grid.squares().filter(square => numbers[square] == at + 1), color))
+  }
+
+  framed(grid, frame, layers + [shores(grid, numbers)])
 }
 
 fn framed(grid: Grid, frame: Frame, layers: [Html]) -> Html {

@@ -1,6 +1,7 @@
 // Sets a booklet as one SVG picture, with A4 pages one below the other.
 import markup
 import ./booklet { Booklet, title }
+import ./cover
 import ./drawing { Frame, ink }
 import ./layout { body, page_height, page_width }
 import ./puzzle { Puzzle }
@@ -32,7 +33,7 @@ const key_advice = "Gold marks the hidden lakes, which had no clue at all. The c
 pub fn render(book: Booklet) -> Text {
   entries =
     List.filled_by(book.puzzles.size, at => Entry { number: at + 1, puzzle: book.puzzles[at] })
-  var pages = List<Html>()
+  var pages: List<Html> = [cover.page(book.seed)]
   for group in entries.chunks_by(entry => entry.puzzle.grade) {
     grade = group[0].puzzle.grade
     pages += section(heading(grade), advice(grade), group, :clues)

@@ -1,0 +1,49 @@
+// The booklet's first page: a map of lakes, the rules and a worked example.
+import markup
+import random
+import ./booklet { title }
+import ./divide
+import ./drawing { Frame }
+import ./grid { Grid }
+import ./layout { body, page_width }
+import ./maker
+import ./puzzle { Puzzle }
+
+const instructions: List<Text> = [
+  "Write a number in every square, so as to divide the grid into lakes.",
+  "A lake is a group of squares joined side to side, and each shows the lake’s area.",
+  "Lakes of equal area never share a side, though they may meet at a corner.",
+  "A lake may hold several clues, or one, or none at all.",
+  "Every puzzle has exactly one solution.",
+]
+
+pub fn page(seed: Int) -> Html {
+  middle = page_width / 2
+  var lines = List<Html>()
+  for at, line in instructions {
+    lines.push("<text x='{middle}' y='{1540 + at * 75}'>{line}</text>\n")
+  }
+
+  sample = example()
+  left = Frame { x: middle - 660, y: 2000, width: 560, height: 560 }
+  right = Frame { ..left, x: middle + 100 }
+  """
+    {banner(seed)}<g text-anchor='middle' font-size='44'>
+    <text x='{middle}' y='1370' font-size='150' font-family='Georgia, serif'>{title}</text>
+    {lines}<text x='{middle}' y='2660' font-size='38'>An example and its key. No clue gave away the gold lake.</text>
+    </g>
+    {drawing.clues(sample, left)}{drawing.key(sample, right)}
+    """
+}
+
+// Each seed has a map of its own, so booklets are easy to tell apart.
+fn banner(seed: Int) -> Html {
+  grid = Grid(20, 11)
+  var rng = random.new(seed)
+  drawing.map(grid, divide.into_lakes(grid, edit rng), Frame { ..body, y: 150, height: 990 })
+}
+
+fn example() -> Puzzle {
+  var rng = random.new(2)
+  maker.make(Grid(4, 4), :easy, edit rng) else panic("this seed is known to make a puzzle")
+}
