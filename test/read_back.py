@@ -1,0 +1,118 @@
+#!/usr/bin/env python3
+"""Reads the built program's SVG as a reader would see it, and checks it against the spec."""
+import os
+import re
+import subprocess
+from itertools import islice
+from xml.etree import ElementTree
+
+SVG = "{http://www.w3.org/2000/svg}"
+GOLD = "#f7bd45"
+UNIT = 100
+
+
+def run(arguments):
+    return subprocess.check_output([os.environ["PROGRAM"], *arguments.split()])
+
+
+def figures(svg, word):
+    """Returns the pictures whose captions are `word 1`, `word 2` and so on."""
+    found = []
+    for page in ElementTree.fromstring(svg).findall(SVG + "svg"):
+        for caption, picture in zip(page, page[1:]):
+            if caption.text == f"{word} {len(found) + 1}":
+                found.append(picture)
+    return found
+
+
+def square_at(x, y):
+    return int(x) // UNIT, int(y) // UNIT
+
+
+def numbers_in(picture):
+    return {square_at(t.get("x"), t.get("y")): int(t.text) for t in picture.iter(SVG + "text")}
+
+
+def strokes(picture, attribute):
+    """Returns the square at which each stroke of a path starts, and its direction."""
+    path = picture.find(f"{SVG}path[{attribute}]").get("d")
+    return {(square_at(x, y), way) for x, y, way in re.findall(r"M(\d+) (\d+)([hv])", path)}
+
+
+def shore(lake):
+    steps = [(1, 0), (-1, 0), (0, 1), (0, -1)]
+    return {(x + dx, y + dy) for x, y in lake for dx, dy in steps} - lake
+
+
+def lake_at(numbers, square):
+    lake = frozenset([square])
+    while more := {other for other in shore(lake) if numbers.get(other) == numbers[square]}:
+        lake |= more
+    return lake
+
+
+def possible_lakes(start, dry, numbers):
+    """Yields each lake that could cover `start`. If that has no clue, it may be of any size."""
+    clue = numbers.get(start)
+    usable = {square for square in dry if numbers.get(square, clue) == clue}
+    shapes = {frozenset([start])}
+    for area in range(1, (clue or len(dry)) + 1):
+        if area > 1:
+            shapes = {lake | {square} for lake in shapes for square in shore(lake) & usable}
+        if clue in (None, area):
+            yield from (lake for lake in shapes if area not in map(numbers.get, shore(lake)))
+
+
+def solutions(dry, numbers):
+    """Yields every solution, by trying whole lakes: first those with a clue, and then the rest."""
+    if not dry:
+        yield numbers
+        return
+    start = min(dry, key=lambda square: (square not in numbers, numbers.get(square), square))
+    for lake in possible_lakes(start, dry, numbers):
+        yield from solutions(dry - lake, numbers | dict.fromkeys(lake, len(lake)))
+
+
+def check_key(clues, key, width, height):
+    numbers = numbers_in(key)
+    assert set(numbers) == {(x, y) for x in range(width) for y in range(height)}
+    assert clues.items() < numbers.items()
+
+    lakes = {lake_at(numbers, square) for square in numbers}
+    assert all(numbers[square] == len(lake) for lake in lakes for square in lake)
+
+    hidden = {square for lake in lakes if lake.isdisjoint(clues) for square in lake}
+    assert hidden and hidden == {square for square, _ in strokes(key, f"@fill='{GOLD}'")}
+
+    assert strokes(key, "@stroke-linecap") == {
+        ((x, y), way)
+        for (x, y), number in numbers.items()
+        for other, way in [((x, y - 1), "h"), ((x - 1, y), "v")]
+        if numbers.get(other, number) != number
+    }
+
+
+def check_booklet(arguments, sizes, search=False):
+    print(arguments)
+    svg = run(arguments)
+    puzzles, keys = figures(svg, "Puzzle"), figures(svg, "Key")
+    assert len(puzzles) == len(keys) == len(sizes)
+    for puzzle, key, size in zip(puzzles, keys, sizes):
+        clues, answer = numbers_in(puzzle), numbers_in(key)
+        check_key(clues, key, *size)
+        if search:
+            assert list(islice(solutions(set(answer), clues), 2)) == [answer]
+    return svg
+
+
+# The search has to notice solutions that differ only in hidden lakes: 5, 2+3, 3+2 and 2+1+2.
+assert len(list(solutions({(x, 0) for x in range(7)}, {(0, 0): 1, (6, 0): 1}))) == 4
+
+usual = check_booklet("--seed 1", [(7, 7)] * 4 + [(9, 9)] * 4 + [(11, 11)] * 4)
+run("--seed 1 --out again.svg")
+with open("again.svg", "rb") as again:
+    assert again.read() == usual
+
+check_booklet("--seed 2 --count 5 --width 7 --height 6", [(7, 6)] * 15, search=True)
+check_booklet("--seed 3 --count 2 --width 1 --height 30", [(1, 30)] * 6, search=True)
+check_booklet("--seed 4 --count 1 --width 30", [(30, 30)] * 3)
