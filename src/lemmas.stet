@@ -8,6 +8,7 @@ pub proof fn pond_is_within_lake(grid: Grid, numbers: [Int], start: Int, pond: [
   require every square in pond { numbers.get(square) == numbers[start] }
   claim pond.size <= numbers[start]
 
+  // The rules put `start` in a lake.
   prove any lake: List<Int> { is_lake(grid, numbers, start, lake) }
   prove every lake: List<Int> {
     if is_lake(grid, numbers, start, lake) { pond.size <= numbers[start] }
@@ -28,6 +29,7 @@ pub proof fn lake_spills_out(grid: Grid, numbers: [Int], start: Int, squares: [I
   require squares.has(start), squares.size < numbers[start]
   claim spills_out(grid, numbers, numbers[start], squares)
 
+  // The rules put `start` in a lake.
   prove any lake: List<Int> { is_lake(grid, numbers, start, lake) }
 
   if not spills_out(grid, numbers, numbers[start], squares) {

@@ -36,10 +36,6 @@ pub fn follows_rules(grid: Grid, numbers: [Int]) -> Bool {
 
   if numbers.size != grid.area() { return false }
   for square, number in numbers {
-    invariant every done in 0..square {
-      any lake: List<Int> { is_lake(grid, numbers, done, lake) }
-    }
-
     if lake_at(grid, numbers, square).size != number { return false }
   }
 

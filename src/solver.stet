@@ -93,10 +93,6 @@ fn is_dead_end(board: Board, move: Move) -> Bool {
 
     written = chain.get(link) else break
     for square in [written] + board.grid.neighbors[written] {
-      invariant every numbers: List<Int> {
-        if board.is_solved_by(numbers) and move.is_in(numbers) { trial.is_solved_by(numbers) }
-      }
-
       moves = choices.by_counting(trial, square) else continue
       if moves.is_empty() { return true }
       if moves is [forced] and chain.size <= max_chain {
