@@ -12,3 +12,12 @@
 4. A key shows the solution of its puzzle, and highlights just the lakes that have no clue.
 5. A grade is honest: its reasoning finishes the puzzle, and that of an easier grade doesn't.
 6. The same seed and options make the same booklet.
+
+## Other rules
+- Every puzzle hides at least one lake, and at most one for each 20 squares, rounded up. Larger ones are preferred, and an easy puzzle's have one or two squares. Every other lake keeps a clue.
+- A puzzle's page doesn't say how many lakes are hidden.
+- Grades come easiest first, in whatever order they were asked for, and `--count` is for each grade.
+- A side is at most 30 squares, since smaller squares than that gives (6 mm) are too small to write in.
+- If 200 attempts find no puzzle of a grade, nothing is printed or saved. That has only been seen on grids of five squares or fewer.
+- Puzzles are made independently, so on a tiny grid one may come up twice.
+- `--out` replaces a file that's already there.
