@@ -18,6 +18,6 @@
 - A puzzle's page doesn't say how many lakes are hidden.
 - Grades come easiest first, in whatever order they were asked for, and `--count` is for each grade.
 - A side is at most 30 squares, since smaller squares than that gives (6 mm) are too small to write in.
-- If 200 attempts find no puzzle of a grade, nothing is printed or saved. That has only been seen on grids of five squares or fewer.
+- If 1,000 attempts find no puzzle of a grade, nothing is printed or saved. That has only been seen on grids where none keeps these rules, all of four squares or fewer: easy on two squares, medium on one to four, and hard on a single row or column of one, three or four.
 - Puzzles are made independently, so on a tiny grid one may come up twice.
 - `--out` replaces a file that's already there.

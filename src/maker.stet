@@ -8,10 +8,12 @@ import ./rules { Digit }
 import ./solver { Grade }
 
 // A grid may be too small for a grade, so the search has to end somewhere.
-const max_attempts = 200
+const max_attempts = 1000
 
-// Each attempt compares this many divisions, and keeps the one with the best score.
-const divisions_per_attempt = 8
+// The first attempts each compare several divisions, and keep the one with the best score. The rest
+// take what comes, since on a tiny grid every puzzle of a grade may be outscored by easier ones.
+const choosy_attempts = 200
+const divisions_to_compare = 8
 
 // Each square of a hidden lake earns this, apart from the first, since a lone 1 is no discovery.
 const hidden_square_bonus = 3
@@ -30,8 +32,9 @@ type Draft { clues: Board, grade: Grade, lakes: List<List<Int>>, score: Int = 0 
 pub fn make(grid: Grid, grade: Grade, edit rng: Rng) -> Puzzle? {
   claim if result is some(made) { made.grade == grade and made.hidden_lakes().size > 0 }
 
-  for _ in 0..max_attempts {
-    draft = best_draft(grid, grade, edit rng)
+  for attempt in 0..max_attempts {
+    divisions = if attempt < choosy_attempts { divisions_to_compare } else { 1 }
+    draft = best_draft(grid, grade, divisions, edit rng)
 
     // A supposition is only followed so far, so once in a while the solver misses a move that it
     // found when other squares were blank.
@@ -42,9 +45,9 @@ pub fn make(grid: Grid, grade: Grade, edit rng: Rng) -> Puzzle? {
   none
 }
 
-fn best_draft(grid: Grid, grade: Grade, edit rng: Rng) -> Draft {
+fn best_draft(grid: Grid, grade: Grade, divisions: Int, edit rng: Rng) -> Draft {
   var best = Draft(grid, grade, edit rng)
-  for _ in 1..divisions_per_attempt {
+  for _ in 1..divisions {
     draft = Draft(grid, grade, edit rng)
     if draft.score > best.score { best = draft }
   }

@@ -1,3 +1,4 @@
+import ./grid { Side }
 import ./model
 
 fn made(grid: Grid, grade: Grade, seed: Int) -> Puzzle {
@@ -34,4 +35,33 @@ test "a puzzle leaves plenty to fill in, and hides more than ones" {
 test "the maker gives up on a grid that's too small for the grade" {
   var rng = random.new(1)
   expect make(Grid(1, 1), :hard, edit rng) is none
+}
+
+// Tries every set of clues for a tiny grid, which may hide just one lake.
+fn has_a_puzzle(width: Side, height: Side, grade: Grade) -> Bool {
+  grid = Grid(width, height)
+  for numbers in model.all_solutions(width, height) {
+    for kept in 0..(1 << numbers.size) {
+      cells =
+        grid.squares().map(at => if (kept >> at) & 1 == 1 { Digit.of(numbers[at]) } else { none })
+      puzzle = Puzzle.of(Board(grid, cells)) else continue
+      if puzzle.grade == grade and puzzle.hidden_lakes().size == 1 { return true }
+    }
+  }
+
+  false
+}
+
+test "on a tiny grid, the maker only gives up if there's no puzzle to find" {
+  (width, height) = each((1, 1), (2, 1), (3, 1), (4, 1), (2, 2), (5, 1))
+  grade = each(Grade.all)
+  var rng = random.new(1)
+  expect (make(Grid(width, height), grade, edit rng) is not none)
+    == has_a_puzzle(width, height, grade)
+}
+
+test "every grade is found on grids of five to eight squares" {
+  (width, height) = each((5, 1), (1, 5), (6, 1), (1, 6), (3, 2), (2, 3), (7, 1), (8, 1), (4, 2))
+  var rng = random.new(each(0..2))
+  expect make(Grid(width, height), each(Grade.all), edit rng) is not none
 }
