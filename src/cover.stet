@@ -1,7 +1,7 @@
 // The booklet's first page: a map of lakes, the rules and a worked example.
 import markup
 import random
-import ./booklet { title }
+import ./booklet { Booklet, title }
 import ./divide
 import ./drawing { Frame }
 import ./grid { Grid }
@@ -17,7 +17,7 @@ const instructions: List<Text> = [
   "Every puzzle has exactly one solution.",
 ]
 
-pub fn page(seed: Int) -> Html {
+pub fn page(book: Booklet) -> Html {
   middle = page_width / 2
   var lines = List<Html>()
   for at, line in instructions {
@@ -28,7 +28,7 @@ pub fn page(seed: Int) -> Html {
   left = Frame { x: middle - 660, y: 2000, width: 560, height: 560 }
   right = Frame { ..left, x: middle + 100 }
   """
-    {banner(seed)}<g text-anchor='middle' font-size='44'>
+    {banner(book)}<g text-anchor='middle' font-size='44'>
     <text x='{middle}' y='1370' font-size='150' font-family='Georgia, serif'>{title}</text>
     {lines}<text x='{middle}' y='2660' font-size='38'>An example and its key. No clue gave away the gold lake.</text>
     </g>
@@ -37,10 +37,20 @@ pub fn page(seed: Int) -> Html {
 }
 
 // Each seed has a map of its own, so booklets are easy to tell apart.
-fn banner(seed: Int) -> Html {
+fn banner(book: Booklet) -> Html {
   grid = Grid(20, 11)
-  var rng = random.new(seed)
-  drawing.map(grid, divide.into_lakes(grid, edit rng), Frame { ..body, y: 150, height: 990 })
+  drawing.map(grid, scenery(grid, book), Frame { ..body, y: 150, height: 990 })
+}
+
+// The first puzzle starts from these random numbers too, so it may have drawn the same lakes.
+fn scenery(grid: Grid, book: Booklet) -> List<Int> {
+  claim every puzzle in book.puzzles { puzzle.solution != result }
+
+  var rng = random.new(book.seed)
+  loop {
+    numbers = divide.into_lakes(grid, edit rng)
+    if book.puzzles.all(puzzle => puzzle.solution != numbers) { return numbers }
+  }
 }
 
 fn example() -> Puzzle {

@@ -33,7 +33,7 @@ const key_advice = "Gold marks the hidden lakes, which had no clue at all. The c
 pub fn render(book: Booklet) -> Text {
   entries =
     List.filled_by(book.puzzles.size, at => Entry { number: at + 1, puzzle: book.puzzles[at] })
-  var pages: List<Html> = [cover.page(book.seed)]
+  var pages: List<Html> = [cover.page(book)]
   for group in entries.chunks_by(entry => entry.puzzle.grade) {
     grade = group[0].puzzle.grade
     pages += section(heading(grade), advice(grade), group, :clues)
