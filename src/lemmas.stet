@@ -41,6 +41,25 @@ pub proof fn lake_spills_out(grid: Grid, numbers: [Int], start: Int, squares: [I
   }
 }
 
+// A lake has the same squares, whichever of them it starts from.
+pub proof fn lake_is_the_same_from_within(
+  grid: Grid,
+  numbers: [Int],
+  start: Int,
+  lake: [Int],
+  inside: Int,
+  other: [Int],
+) {
+  require is_lake(grid, numbers, start, lake),
+    lake.has(inside),
+    is_lake(grid, numbers, inside, other)
+  claim every square in other { lake.has(square) }
+  claim every square in lake { other.has(square) }
+
+  region_is_enclosed(grid, inside, other, lake)
+  pigeonhole(other, square => square, lake)
+}
+
 // A region that starts in an enclosure, and never steps out of it, is no larger than the enclosure.
 proof fn region_is_enclosed(grid: Grid, start: Int, region: [Int], enclosure: [Int]) {
   require grid.is_region(start, region), enclosure.has(start)

@@ -1,5 +1,6 @@
 // A puzzle that's fit to print.
 import ./board { Board }
+import ./lemmas
 import ./rules
 import ./solver { Grade }
 
@@ -43,7 +44,39 @@ fn solution_by(clues: Board, grade: Grade) -> List<Int>? {
 
 pub fn Puzzle.lakes(self) -> List<List<Int>> { rules.lakes(@clues.grid, @solution) }
 
+// These squares are a whole lake of the solution, and none of them has a clue.
+pub spec fn Puzzle.is_hidden_lake(self, lake: [Int]) -> Bool {
+  lake.size > 0
+    and rules.is_lake(@clues.grid, @solution, lake[0], lake)
+    and every square in lake { @clues.cells[square] is none }
+}
+
 // Returns the lakes that contain no printed clue.
 pub fn Puzzle.hidden_lakes(self) -> List<List<Int>> {
-  @lakes().filter(lake => lake.all(square => @clues.is_blank(square)))
+  claim every lake in result { @is_hidden_lake(lake) }
+  claim every lake: List<Int> {
+    if @is_hidden_lake(lake) {
+      every square in lake {
+        any listed in result { listed.has(square) }
+      }
+    }
+  }
+
+  lakes = @lakes()
+  hidden = lakes.filter(lake => lake.all(square => @clues.is_blank(square)))
+  prove every lake: List<Int> {
+    if @is_hidden_lake(lake) {
+      every square in lake {
+        any listed in hidden { listed.has(square) }
+      }
+    }
+  } by {
+    prove any listed in lakes { listed.has(lake[0]) }
+    if lakes.first_where(listed => listed.has(lake[0])) is some(listed) {
+      lemmas.lake_is_the_same_from_within(@clues.grid, @solution, listed[0], listed, lake[0], lake)
+      prove hidden.has(listed)
+    }
+  }
+
+  hidden
 }
