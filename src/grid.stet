@@ -14,6 +14,17 @@ pub type Grid {
   claim every around in @neighbors {
     every square in around { 0 <= square < @neighbors.size }
   }
+  claim @neighbors.size == @width * @height
+  claim every a, around in @neighbors {
+    every b in 0..@neighbors.size { around.has(b) == share_a_side(@width, a, b) }
+  }
+
+// Two squares are side by side in one row, or one above the other in a column.
+spec fn share_a_side(width: Int, a: Int, b: Int) -> Bool {
+  (row_a, column_a, row_b, column_b) = (a / width, a % width, b / width, b % width)
+  (row_a == row_b and (column_b == column_a + 1 or column_b == column_a - 1))
+    or (column_a == column_b and (row_b == row_a + 1 or row_b == row_a - 1))
+}
 
 pub fn Grid.new(width: Side, height: Side) -> Grid {
   claim result.width == width and result.height == height and result.area() == width * height
