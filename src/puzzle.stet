@@ -14,6 +14,11 @@ pub type Puzzle {
   claim every other: List<Int> {
     if @clues.is_solved_by(other) { other == @solution }
   }
+  // The solver fills in every square at this grade, and gets stuck at each easier one.
+  claim not solver.solve(@clues, @grade).cells.has(none)
+  claim every easier: Grade {
+    if Int(easier) < Int(@grade) { solver.solve(@clues, easier).cells.has(none) }
+  }
 
 // Solves some clues, and gives them the easiest grade whose reasoning is enough. Returns none if no
 // grade's is.
@@ -29,6 +34,11 @@ fn solution_by(clues: Board, grade: Grade) -> List<Int>? {
   claim if result is some(solution) { clues.is_solved_by(solution) }
   claim every other: List<Int> {
     if result is some(solution) and clues.is_solved_by(other) { other == solution }
+  }
+
+  claim if result is not none { not solver.solve(clues, grade).cells.has(none) }
+  claim every numbers: List<Int> {
+    if result is none and clues.is_solved_by(numbers) { solver.solve(clues, grade).cells.has(none) }
   }
 
   cells = solver.solve(clues, grade).cells
