@@ -1,5 +1,6 @@
 import ./grid { Side }
 import ./model
+import ./reader
 
 fn made(grid: Grid, grade: Grade, seed: Int) -> Puzzle {
   var rng = random.new(seed)
@@ -23,6 +24,10 @@ test "a puzzle needs its grade's reasoning, and no more" {
   clues = made(Grid(7, 6), grade, each(0..3)).clues
   expect not solver.solve(clues, grade).cells.has(none)
   if grade.easier is some(easier) { expect solver.solve(clues, easier).cells.has(none) }
+
+  sheet = reader.sheet_of(clues)
+  expect sheet.worked(:easy).cells.has(0) == (grade != :easy)
+  expect sheet.worked(:medium).cells.has(0) == (grade == :hard)
 }
 
 test "a puzzle leaves plenty to fill in, and hides more than ones" {

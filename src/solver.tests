@@ -1,6 +1,8 @@
 import random
+import ./divide
 import ./grid { Grid }
 import ./model
+import ./reader
 import ./rules { Digit }
 import ./samples
 
@@ -36,5 +38,21 @@ test "whatever the solver writes is in each of the model's solutions" {
       solved = solve(Board(Grid(width, height), clues), grade)
       expect expected.all(numbers => model.keeps(numbers, solved.cells))
     }
+  }
+}
+
+// Erases about half of a random solution. What's left may have several.
+fn half_erased(grid: Grid, seed: Int) -> Board {
+  var rng = random.new(seed)
+  numbers = divide.into_lakes(grid, edit rng)
+  Board(grid, numbers.map(number => if rng.chance(0.5) { Digit.of(number) } else { none }))
+}
+
+test "easy and medium reasoning fill in just what a reader of the table would" {
+  (width, height) = each((6, 6), (9, 3), (1, 20))
+  grade = each(Grade.easy, :medium)
+  for seed in 0..40 {
+    board = half_erased(Grid(width, height), seed)
+    expect reader.sheet_of(solve(board, grade)) == reader.sheet_of(board).worked(grade)
   }
 }

@@ -1,0 +1,86 @@
+// A slow model of someone who reasons as README.md's table of grades says. It calls none of the
+// program's code, and has the table's limits written out again.
+import ./board { Board, Move }
+import ./solver { Grade }
+
+// A blank square holds 0.
+pub data Sheet { width: Int, cells: List<Int> }
+
+pub fn sheet_of(board: Board) -> Sheet {
+  Sheet { width: board.grid.width, cells: board.cells.map(cell => Int(cell else 0)) }
+}
+
+// Writes forced moves until there are none. This supposes nothing, whatever the grade.
+pub fn Sheet.worked(take self, grade: Grade) -> Sheet {
+  loop {
+    before = copy @cells
+    for square in 0..@cells.size {
+      for choices in @choices(square, grade) {
+        if choices is [move] { @cells[move.square] = move.digit }
+      }
+    }
+
+    if @cells == before { return self }
+  }
+}
+
+// Returns lists of moves, from looking at one square. A solution has a move from each list.
+pub fn Sheet.choices(self, square: Int, grade: Grade) -> List<List<Move>> {
+  digit = @cells[square]
+  if digit == 0 {
+    gap = @spread(square, other => @cells[other] == 0)
+    if gap.size > if grade is :easy { 2 } else { 9 } { return [] }
+    numbers = List.filled_by(9, at => Move { square, digit: at + 1 })
+    return [numbers.filter(move => @fits(move) and @room(move, none).size >= move.digit)]
+  }
+
+  known = Move { square, digit }
+  pond = @pond(known)
+  if pond.size == digit { return [] }
+
+  room = @room(known, none)
+  blanks = room.filter(other => @cells[other] == 0).map(other => Move { square: other, digit })
+  ways_to_grow = blanks.filter(move => @beside(move.square).any(other => pond.has(other)))
+  if grade is :easy { return [ways_to_grow] }
+  if room.size < digit { return [[]] }
+
+  needed = blanks.filter(move => @room(known, move.square).size < digit)
+  var lists: List<List<Move>> = [ways_to_grow]
+  for move in needed { lists.push([move]) }
+  lists
+}
+
+fn Sheet.pond(self, move: Move) -> List<Int> {
+  @spread(move.square, other => @cells[other] == move.digit)
+}
+
+fn Sheet.fits(self, move: Move) -> Bool {
+  @cells[move.square] == move.digit or (@cells[move.square] == 0 and @pond(move).size <= move.digit)
+}
+
+fn Sheet.room(self, move: Move, without: Int?) -> List<Int> {
+  @spread(move.square, square => square != without and @fits(Move { ..move, square }))
+}
+
+fn Sheet.spread(self, start: Int, is_open: fn(Int) -> Bool) -> List<Int> {
+  var reached: List<Int> = [start], waiting: List<Int> = [start]
+  while waiting.pop() is some(square) {
+    for next in @beside(square) {
+      if not reached.has(next) and is_open(next) {
+        reached.push(next)
+        waiting.push(next)
+      }
+    }
+  }
+
+  reached
+}
+
+fn Sheet.beside(self, square: Int) -> List<Int> {
+  var squares = List<Int>()
+  if square >= @width { squares.push(square - @width) }
+  if square % @width > 0 { squares.push(square - 1) }
+  if square % @width < @width - 1 { squares.push(square + 1) }
+  if square + @width < @cells.size { squares.push(square + @width) }
+  squares
+}
