@@ -50,6 +50,25 @@ pub fn Sheet.choices(self, square: Int, grade: Grade) -> List<List<Move>> {
   lists
 }
 
+// After the supposed move, at most eight forced ones lead to a square that has no choices.
+pub fn Sheet.is_refuted(take self, supposed: Move, forced: [Move]) -> Bool {
+  @cells[supposed.square] = supposed.digit
+  for move in forced {
+    if not @has_choices(choices => choices == [move]) { return false }
+    @cells[move.square] = move.digit
+  }
+
+  forced.size <= 8 and @has_choices(choices => choices.is_empty())
+}
+
+pub fn Sheet.has_choices(self, is_wanted: fn([Move]) -> Bool) -> Bool {
+  for square in 0..@cells.size {
+    if @choices(square, :medium).any(choices => is_wanted(choices)) { return true }
+  }
+
+  false
+}
+
 fn Sheet.pond(self, move: Move) -> List<Int> {
   @spread(move.square, other => @cells[other] == move.digit)
 }

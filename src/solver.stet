@@ -71,36 +71,40 @@ fn by_supposing(board: Board, square: Int) -> List<Move>? {
       }
     }
 
-    if not is_dead_end(board, move) { survivors.push(move) }
+    if dead_end(board, move) is none { survivors.push(move) }
     if survivors.size > 1 { return none }
   }
 
   survivors
 }
 
-// Supposes a move, and follows what it forces nearby, to see if some square runs out of choices.
-fn is_dead_end(board: Board, move: Move) -> Bool {
+// Supposes a move, and follows what it forces nearby. If some square runs out of choices, this
+// returns the forced moves that led there.
+fn dead_end(board: Board, move: Move) -> List<Move>? {
   claim every numbers: List<Int> {
-    if board.is_solved_by(numbers) and move.is_in(numbers) { not result }
+    if board.is_solved_by(numbers) and move.is_in(numbers) { result is none }
   }
 
-  var trial = copy board, chain: List<Int> = [move.square]
+  // README.md promises this number, so it doesn't come from `max_chain`.
+  claim if result is some(forced) { forced.size <= 8 }
+
+  var trial = copy board, chain: List<Move> = [move]
   trial.write(move)
   for link in 0..max_chain + 1 {
     invariant every numbers: List<Int> {
       if board.is_solved_by(numbers) and move.is_in(numbers) { trial.is_solved_by(numbers) }
     }
 
-    written = chain.get(link) else break
+    written = chain.get(link)?.square else break
     for square in [written] + board.grid.neighbors[written] {
       moves = choices.by_counting(trial, square) else continue
-      if moves.is_empty() { return true }
+      if moves.is_empty() { return chain.split_off(1) }
       if moves is [forced] and chain.size <= max_chain {
         trial.write(forced)
-        chain.push(forced.square)
+        chain.push(forced)
       }
     }
   }
 
-  false
+  none
 }

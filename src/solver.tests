@@ -1,6 +1,7 @@
 import random
 import ./divide
 import ./grid { Grid }
+import ./maker
 import ./model
 import ./reader
 import ./rules { Digit }
@@ -55,4 +56,43 @@ test "easy and medium reasoning fill in just what a reader of the table would" {
     board = half_erased(Grid(width, height), seed)
     expect reader.sheet_of(solve(board, grade)) == reader.sheet_of(board).worked(grade)
   }
+}
+
+// Checks a move that was found by supposing: each of its rivals in some list of choices has to be a
+// dead end. The solver only hints at which forced moves to follow, and the reader checks them.
+fn check_supposition(stuck: Board, written: Move) {
+  sheet = reader.sheet_of(stuck)
+  lists = stuck.grid.squares().flat_map(square => sheet.choices(square, :medium))
+  expect lists.any(
+    moves => moves.has(written) and moves.all(move => {
+      move == written or (dead_end(stuck, move) is some(forced) and sheet.is_refuted(move, forced))
+    })
+  )
+}
+
+test "a reader can follow each supposition in a hard puzzle, in up to eight forced moves" {
+  var rng = random.new(each(0..8))
+  puzzle = maker.make(Grid(7, 6), :hard, edit rng) else panic("no puzzle was found")
+  var board = solve(puzzle.clues, :medium)
+  while board.cells.has(none) {
+    stuck = copy board
+    expect advance(edit board, stuck.grid.squares(), :hard)
+    for square, cell in board.cells {
+      if stuck.is_blank(square) and cell is some(digit) {
+        check_supposition(stuck, Move { square, digit })
+      }
+    }
+
+    board = solve(board, :medium)
+  }
+}
+
+test "a supposition is followed for eight forced moves, and not for nine" {
+  // Each lake pushes the next one along the row, until the last 2 is shut in.
+  move = Move { square: 0, digit: 2 }
+  row = samples.board("..3..4...3..21")
+  forced = dead_end(row, move) else panic("it's a dead end")
+  expect forced.size == 8 and reader.sheet_of(row).is_refuted(move, forced)
+  expect not reader.sheet_of(row).is_refuted(move, forced[1..])
+  expect dead_end(samples.board("..3..5....3..21"), move) is none
 }
