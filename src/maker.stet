@@ -31,6 +31,7 @@ type Draft { clues: Board, grade: Grade, lakes: List<List<Int>>, score: Int = 0 
 // Returns none if no attempt gives a puzzle of that grade with a hidden lake.
 pub fn make(grid: Grid, grade: Grade, edit rng: Rng) -> Puzzle? {
   claim if result is some(made) { made.grade == grade and made.hidden_lakes().size > 0 }
+  claim if result is some(made) { made.clues.grid == grid }
 
   for attempt in 0..max_attempts {
     divisions = if attempt < choosy_attempts { divisions_to_compare } else { 1 }
