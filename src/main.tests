@@ -14,6 +14,10 @@ fn headings(text: Str) -> Text {
   text.lines().filter(line => line.starts_with("Puzzle")).join("; ")
 }
 
+fn sizes(options: Options) -> List<(Int, Int)> {
+  options.plans().map(plan => (Int(plan.width), Int(plan.height)))
+}
+
 test "the chosen grades come once each, easiest first" with scenarios {
   with_tool(() => {
     expect headings(printed("--text -s 1 -n 1 --width 4"))
@@ -32,6 +36,46 @@ test "the seed on a booklet makes it again" with scenarios {
   })
 }
 
+// Readers keep seeds, so a change that alters this also alters the booklets that they've printed.
+test "a seed makes the puzzles that it always has" with scenarios {
+  with_tool(() => {
+    expect printed("--text -s 1 -n 1 --width 6 --height 3") == """
+      Lakes of the Right Size, seed 1
+
+      Puzzle 1, easy
+      3  .  .  .  .  2
+      .  .  1  .  .  7
+      .  .  .  .  .  3
+
+      Puzzle 2, medium
+      4  2  .  .  .  .
+      .  .  4  5  4  5
+      1  .  .  5  .  .
+
+      Puzzle 3, hard
+      .  1  .  .  .  3
+      .  .  .  .  2  6
+      1  .  .  .  .  .
+
+      Key 1
+      3  7  7  7  2  2
+      3  7  1  7  7  7
+      3  2* 2* 3  3  3
+
+      Key 2
+      4  2  2  4  4  4
+      4  4  4  5  4  5
+      1  2* 2* 5  5  5
+
+      Key 3
+      5* 1  5* 3  3  3
+      5* 5* 5* 2  2  6
+      1  6  6  6  6  6
+
+      """
+  })
+}
+
 test "--out saves what would have been printed" with scenarios {
   with_tool(() => {
     expect printed("-s 1 -n 1 --width 4 -o old") == ""
@@ -45,6 +89,30 @@ test "a grid that's too small for its grade is an error, and leaves the file alo
     expect run_command("-g hard -n 1 --width 1 -o old") == CommandResult { exit_code: 1, stderr }
     expect read_file("old") == "an earlier booklet"
   })
+}
+
+test "a file that can't be saved is an error" with scenarios {
+  with_tool(() => {
+    stderr = "lakes: \"missing/new\": no such file or folder\n"
+    expect run_command("-s 1 -n 1 --width 4 -o missing/new")
+      == CommandResult { exit_code: 1, stderr }
+  })
+}
+
+test "a grade has its usual width, and a grid is square, unless the options say otherwise" {
+  options = Options {
+    out: none,
+    grades: [],
+    count: 1,
+    width: none,
+    height: none,
+    seed: none,
+    text: false,
+  }
+
+  expect sizes(options) == [(7, 7), (9, 9), (11, 11)]
+  expect sizes(Options { ..options, width: 5 }) == [(5, 5), (5, 5), (5, 5)]
+  expect sizes(Options { ..options, height: 5 }) == [(7, 5), (9, 5), (11, 5)]
 }
 
 test "options that are out of range are refused" with scenarios {

@@ -37,6 +37,17 @@ test "a puzzle leaves plenty to fill in, and hides more than ones" {
   expect puzzle.hidden_lakes().any(lake => lake.size > 1)
 }
 
+test "a puzzle hides up to one lake for each 20 squares, rounded up" {
+  (width, height, most) = each((5, 4, 1), (7, 3, 2), (8, 5, 2), (7, 6, 3))
+  grade = each(Grade.all)
+  counts = List.filled_by(4, seed => made(Grid(width, height), grade, seed).hidden_lakes().size)
+  expect counts.min() != 0 and counts.max() == most
+}
+
+test "an easy puzzle's hidden lakes have one or two squares" {
+  expect made(Grid(7, 7), :easy, each(0..10)).hidden_lakes().all(lake => lake.size <= 2)
+}
+
 test "the maker gives up on a grid that's too small for the grade" {
   var rng = random.new(1)
   expect make(Grid(1, 1), :hard, edit rng) is none
