@@ -1,6 +1,6 @@
 // Decides where grids go on an A4 page. Lengths are in tenths of a millimeter.
 import ./drawing { Frame }
-import ./grid { Side }
+import ./grid { Grid, Side }
 
 pub const page_width = 2100
 pub const page_height = 2970
@@ -13,7 +13,7 @@ const caption_height = 130
 const gutter = 110
 const max_square = 140
 
-pub data Layout { columns: Int, rows: Int }
+pub data Layout { columns: Int, rows: Int } where 1 <= columns <= 3 and 1 <= rows <= 4
 
 const layouts = [(1, 1), (1, 2), (2, 1), (2, 2), (2, 3), (3, 4)].map(((columns, rows)) => Layout {
   columns,
@@ -32,6 +32,11 @@ pub fn Layout.per_page(self) -> Int { @columns * @rows }
 
 // Returns the frame of a page's grid, in the middle of its slot.
 pub fn Layout.frame(self, position: Int, width: Side, height: Side) -> Frame {
+  require 0 <= position < @per_page()
+  claim result.width > 0 and result.height > 0
+  claim body.x <= result.x and result.x + result.width <= body.x + body.width
+  claim body.y <= result.y - caption_height and result.y + result.height <= body.y + body.height
+
   slot = @slot(position)
   square = @square(width, height)
   Frame {
@@ -40,6 +45,17 @@ pub fn Layout.frame(self, position: Int, width: Side, height: Side) -> Frame {
     width: width * square,
     height: height * square,
   }
+}
+
+// Whatever their sizes, a later grid and its caption are to the right of an earlier grid, or below
+// it.
+pub proof fn frames_are_apart(layout: Layout, first: Int, second: Int, a: Grid, b: Grid) {
+  require 0 <= first < second < layout.per_page()
+  claim is_before(layout.frame(first, a.width, a.height), layout.frame(second, b.width, b.height))
+}
+
+spec fn is_before(a: Frame, b: Frame) -> Bool {
+  a.x + a.width < b.x or a.y + a.height <= b.y - caption_height
 }
 
 fn Layout.square(self, width: Side, height: Side) -> Int {

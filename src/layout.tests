@@ -12,6 +12,16 @@ test "grids and their captions stay on the page, and apart" (width: Side, height
   }
 }
 
+test "a puzzle's squares are at least 6 mm wide, and a key's 4 mm" {
+  (wanted, least) = each((90, 60), (40, 40))
+  count = each(1, 4, 100)
+  for width in 1..=30 {
+    for height in 1..=30 {
+      expect choose(count, width, height, wanted).frame(0, width, height).width >= least * width
+    }
+  }
+}
+
 test "larger grids get more of the page" {
   expect choose(4, 7, 7, 90).per_page() == 4
   expect choose(4, 11, 11, 90).per_page() == 2
