@@ -3,22 +3,25 @@
 import os
 import re
 import subprocess
-from itertools import islice
+from itertools import combinations, islice
 from xml.etree import ElementTree
 
-SVG = "{http://www.w3.org/2000/svg}"
+from paper import SVG, Box, Paper, contrast
+
 GOLD = "#f7bd45"
 UNIT = 100
+TITLE = "Lakes of the Right Size"
+MARGIN = 5  # Printers leave about this many millimeters blank.
 
 
 def run(arguments):
     return subprocess.check_output([os.environ["PROGRAM"], *arguments.split()])
 
 
-def figures(svg, word):
+def figures(root, word):
     """Returns the pictures whose captions are `word 1`, `word 2` and so on."""
     found = []
-    for page in ElementTree.fromstring(svg).findall(SVG + "svg"):
+    for page in root.findall(SVG + "svg"):
         for caption, picture in zip(page, page[1:]):
             if caption.text == f"{word} {len(found) + 1}":
                 found.append(picture)
@@ -92,10 +95,36 @@ def check_key(clues, key, width, height):
     }
 
 
+def check_pages(paper, root, seed):
+    """The pages are A4 sheets one below the other, and nothing on one is on top of anything else."""
+    pages = root.findall(SVG + "svg")
+    assert paper.frames[root] == Box(0, 0, 210, 297 * len(pages))
+    for index, page in enumerate(pages):
+        sheet = Box(0, 297 * index, 210, 297 * (index + 1))
+        assert paper.frames[page] == sheet, f"page {index + 1} is out of place"
+
+        own = set(page.iter())
+        ground, *marks = (mark for mark in paper.marks if mark.owner in own)
+        assert (ground.box, ground.color) == (sheet, "white")
+        assert [mark.text for mark in marks[-2:]] == [f"{TITLE}, seed {seed}", str(index + 1)]
+
+        boxes = {}
+        for mark in marks:
+            boxes[mark.owner] = mark.box.around([boxes.get(mark.owner, mark.box)])
+            assert mark.owner in paper.frames or contrast(mark.color, "white") >= 4.5, mark
+        assert all(sheet.grown(-MARGIN).holds(box) for box in boxes.values())
+        for a, b in combinations(boxes.values(), 2):
+            assert not a.meets(b), f"{a} and {b} overlap on page {index + 1}"
+
+
 def check_booklet(arguments, sizes, search=False):
     print(arguments)
     svg = run(arguments)
-    puzzles, keys = figures(svg, "Puzzle"), figures(svg, "Key")
+    root = ElementTree.fromstring(svg)
+    paper = Paper(root)
+    check_pages(paper, root, re.search(r"--seed (\S+)", arguments)[1])
+
+    puzzles, keys = figures(root, "Puzzle"), figures(root, "Key")
     assert len(puzzles) == len(keys) == len(sizes)
     for puzzle, key, size in zip(puzzles, keys, sizes):
         clues, answer = numbers_in(puzzle), numbers_in(key)
@@ -115,4 +144,5 @@ with open("again.svg", "rb") as again:
 
 check_booklet("--seed 2 --count 5 --width 7 --height 6", [(7, 6)] * 15, search=True)
 check_booklet("--seed 3 --count 2 --width 1 --height 30", [(1, 30)] * 6, search=True)
+check_booklet("--seed 5 --count 35 --width 3", [(3, 3)] * 105, search=True)
 check_booklet("--seed 4 --count 1 --width 30", [(30, 30)] * 3)
