@@ -3,7 +3,7 @@
 import os
 import re
 import subprocess
-from itertools import combinations, islice
+from itertools import combinations, islice, product
 from xml.etree import ElementTree
 
 from paper import SVG, Box, Paper, contrast
@@ -77,6 +77,7 @@ def solutions(dry, numbers):
 
 
 def check_key(clues, key, width, height):
+    """Returns the squares of the hidden lakes, and the sides that are shores."""
     numbers = numbers_in(key)
     assert set(numbers) == {(x, y) for x in range(width) for y in range(height)}
     assert clues.items() < numbers.items()
@@ -87,12 +88,56 @@ def check_key(clues, key, width, height):
     hidden = {square for lake in lakes if lake.isdisjoint(clues) for square in lake}
     assert hidden and hidden == {square for square, _ in strokes(key, f"@fill='{GOLD}'")}
 
-    assert strokes(key, "@stroke-linecap") == {
+    shores = {
         ((x, y), way)
         for (x, y), number in numbers.items()
         for other, way in [((x, y - 1), "h"), ((x - 1, y), "v")]
         if numbers.get(other, number) != number
     }
+    assert strokes(key, "@stroke-linecap") == shores
+    return hidden, shores
+
+
+def check_what_shows(paper, picture, clues, numbers, gold, shores):
+    """Looks at what ends up on top, in each square of a picture and on the sides between them."""
+    frame = paper.frames[picture]
+    width, height = (int(length) // UNIT for length in picture.get("viewBox").split()[2:])
+    side = (frame.right - frame.left) / width
+    assert side >= (4 if shores is not None else 6) - 1e-6, "the squares are too small"
+
+    def top(x, y):
+        return paper.at(frame.left + x * side, frame.top + y * side)[0]
+
+    for x, y in product(range(width), range(height)):
+        ground, middle = top(x + 0.15, y + 0.15), top(x + 0.5, y + 0.5)
+        assert ground.kind == "fill" and ground == top(x + 0.85, y + 0.85)
+        if (x, y) in gold:
+            assert ground.color == GOLD, f"no gold shows at {x, y}"
+        else:
+            assert contrast(ground.color, "white") < 1.2 and contrast(ground.color, GOLD) > 1.4
+
+        if (x, y) in numbers:
+            assert (middle.kind, middle.text) == ("text", str(numbers[x, y]))
+            assert (middle.weight == "bold") == ((x, y) in clues)
+            assert 0.4 <= (middle.box.bottom - middle.box.top) / side <= 0.8
+            assert contrast(middle.color, ground.color) >= 3
+        else:
+            assert middle == ground
+
+        for way, line, is_edge in [("h", top(x + 0.5, y), y == 0), ("v", top(x, y + 0.5), x == 0)]:
+            is_heavy = is_edge or ((x, y), way) in (shores or ())
+            assert line.kind == "line" and (line.weight > side / 20) == is_heavy
+            assert contrast(line.color, "white") >= (4.5 if is_heavy else 2)
+
+
+def check_puzzle(paper, puzzle, key, width, height, search):
+    clues, answer = numbers_in(puzzle), numbers_in(key)
+    hidden, shores = check_key(clues, key, width, height)
+    assert puzzle.get("viewBox") == key.get("viewBox") == f"0 0 {width * UNIT} {height * UNIT}"
+    check_what_shows(paper, puzzle, clues, clues, gold=set(), shores=None)
+    check_what_shows(paper, key, clues, answer, hidden, shores)
+    if search:
+        assert list(islice(solutions(set(answer), clues), 2)) == [answer]
 
 
 def check_pages(paper, root, seed):
@@ -127,10 +172,10 @@ def check_booklet(arguments, sizes, search=False):
     puzzles, keys = figures(root, "Puzzle"), figures(root, "Key")
     assert len(puzzles) == len(keys) == len(sizes)
     for puzzle, key, size in zip(puzzles, keys, sizes):
-        clues, answer = numbers_in(puzzle), numbers_in(key)
-        check_key(clues, key, *size)
-        if search:
-            assert list(islice(solutions(set(answer), clues), 2)) == [answer]
+        check_puzzle(paper, puzzle, key, *size, search)
+
+    _map, example, example_key = root.find(SVG + "svg").findall(SVG + "svg")
+    check_puzzle(paper, example, example_key, 4, 4, search=True)
     return svg
 
 
