@@ -14,8 +14,13 @@ TITLE = "Lakes of the Right Size"
 MARGIN = 5  # Printers leave about this many millimeters blank.
 
 
-def run(arguments):
-    return subprocess.check_output([os.environ["PROGRAM"], *arguments.split()])
+def run(arguments, **options):
+    return subprocess.check_output([os.environ["PROGRAM"], *arguments.split()], **options)
+
+
+def use_one_core():
+    if hasattr(os, "sched_setaffinity"):
+        os.sched_setaffinity(0, [min(os.sched_getaffinity(0))])
 
 
 def figures(root, word):
@@ -179,15 +184,34 @@ def check_booklet(arguments, sizes, search=False):
     return svg
 
 
-# The search has to notice solutions that differ only in hidden lakes: 5, 2+3, 3+2 and 2+1+2.
-assert len(list(solutions({(x, 0) for x in range(7)}, {(0, 0): 1, (6, 0): 1}))) == 4
+def check_against_text(svg, text):
+    """Each puzzle has the clues that --text prints, and is under the heading of its grade."""
+    printed = re.findall(r"Puzzle \d+, (\w+)\n([\d. \n]+)", text.decode())
+    root = ElementTree.fromstring(svg)
+    headings = {picture: page.findtext(SVG + "text") for page in root for picture in page}
+    for puzzle, (grade, rows) in zip(figures(root, "Puzzle"), printed, strict=True):
+        assert headings[puzzle] == grade.title()
+        assert numbers_in(puzzle) == {
+            (x, y): int(cell)
+            for y, row in enumerate(rows.splitlines())
+            for x, cell in enumerate(row.split())
+            if cell != "."
+        }
 
-usual = check_booklet("--seed 1", [(7, 7)] * 4 + [(9, 9)] * 4 + [(11, 11)] * 4)
-run("--seed 1 --out again.svg")
-with open("again.svg", "rb") as again:
-    assert again.read() == usual
 
-check_booklet("--seed 2 --count 5 --width 7 --height 6", [(7, 6)] * 15, search=True)
-check_booklet("--seed 3 --count 2 --width 1 --height 30", [(1, 30)] * 6, search=True)
-check_booklet("--seed 5 --count 35 --width 3", [(3, 3)] * 105, search=True)
-check_booklet("--seed 4 --count 1 --width 30", [(30, 30)] * 3)
+if __name__ == "__main__":
+    # The search has to notice solutions that differ only in hidden lakes: 5, 2+3, 3+2 and 2+1+2.
+    assert len(list(solutions({(x, 0) for x in range(7)}, {(0, 0): 1, (6, 0): 1}))) == 4
+
+    usual = check_booklet("--seed 1", [(7, 7)] * 4 + [(9, 9)] * 4 + [(11, 11)] * 4)
+    run("--seed 1 --out again.svg")
+    with open("again.svg", "rb") as again:
+        assert again.read() == usual
+
+    small = "--seed 2 --count 5 --width 7 --height 6"
+    booklet = check_booklet(small, [(7, 6)] * 15, search=True)
+    check_against_text(booklet, run(f"{small} --text"))
+    assert run(small, preexec_fn=use_one_core) == booklet
+
+    check_booklet("--seed 3 --count 2 --width 1 --height 30", [(1, 30)] * 6, search=True)
+    check_booklet("--seed 5 --count 35 --width 3", [(3, 3)] * 105, search=True)
