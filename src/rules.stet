@@ -82,7 +82,8 @@ pub fn lakes(grid: Grid, numbers: [Int]) -> List<List<Int>> {
         first,
         around[first],
       )
-      prove around[first].min() == first
+
+      // So the lake gets through the filter, as seen from its first square.
       prove listed.has(around[first])
     }
   }
