@@ -15,6 +15,7 @@
 
 ## Other rules
 - Every puzzle hides at least one lake, and at most one for each 20 squares, rounded up. Larger ones are preferred, and an easy puzzle's have one or two squares. Every other lake keeps a clue.
+- The forced moves that follow a hard puzzle's supposition need only easy or medium reasoning, and never a second supposition.
 - A puzzle's page doesn't say how many lakes are hidden.
 - Grades come easiest first, in whatever order they were asked for, and `--count` is for each grade.
 - A side is at most 30 squares, since smaller squares than that gives (6 mm) are too small to write in.

@@ -12,20 +12,32 @@ The booklet is one SVG with a cover, the puzzles and the keys. Open it in a brow
 | Grade | Usual size | The reasoning that it needs |
 |-|-|-|
 | easy | 7×7 | A lake has only one way to grow, or only one number fits a gap of one or two squares. |
-| medium | 9×9 | A lake would run out of room without some square, or only one number fits a larger gap. |
+| medium | 9×9 | A lake would run out of room without some square, or only one number fits a gap of up to nine squares. |
 | hard | 11×11 | Suppose a number, and follow up to eight forced moves to a contradiction. |
 
 It exits with 1 if the grid is too small for the grade or the file can't be saved, and with 2 for a wrong option.
 
 ## How sure it is
 
-**Proved:** no puzzle has a second solution, even with extra lakes of any size that contain no clue. Each step of the solver is proved to keep every solution, and a `Puzzle` (src/puzzle.stet) is only made from clues that it has finished. The proof rests on the rules as src/rules.stet words them, and on src/grid.stet for which squares touch.
+The proofs rest on the rules as src/rules.stet words them. They say what holds when a call returns, and not that it does return.
 
-**Checked as each puzzle is made:**
-- Its solution keeps the clues, every square is in a lake whose area equals its number, and equal lakes never share a side. This check is proved to let nothing else through.
-- The solver finishes it at its grade and at no easier one, and it has a hidden lake. These two checks are only tested.
+**Proved:**
+- No puzzle has a second solution, even with extra lakes of any size that contain no clue. Each step of the solver keeps every solution, and a `Puzzle` (src/puzzle.stet) is only made from clues that it has finished.
+- Two squares are neighbors just when they share a side.
+- The lakes that a key is told to highlight are just those that have no clue. Drawing them is only tested.
+- The solver finishes a puzzle at its grade, and gets stuck at each easier one. It follows a supposition for at most eight moves. That its reasoning is that of the table above is only tested.
+- A booklet has one puzzle for each that was planned, with that plan's grade and size. Turning the options into plans is only tested.
+- The places for a page's grids are inside its margins and apart, with room for their captions. That each grid is drawn in a place of its own is only tested.
+
+**Checked on every run.** The program throws away what fails one of these checks, and is proved to let none of it through:
+- A solution keeps the clues, every square is in a lake whose area equals its number, and equal lakes never share a side.
+- A puzzle has the grade that was asked for, and a hidden lake.
+- The lakes that are chosen for the cover's map aren't the solution of one of the puzzles.
 
 **Only tested:**
-- That the maker finds a puzzle at all, and that a seed repeats.
 - That the rules mean what the spec says. Small grids are compared with a model that tries every set of walls.
-- That the pages show the right clues, numbers, shores and gold lakes. test/read_back.py reads them out of the SVG, and solves the smaller puzzles with a search of its own.
+- That the grades are those of the table. src/reader.tests is a model of someone who reasons by it. The easy and medium solvers have to fill in just what the model does, and it checks each forced move of a hard puzzle's suppositions.
+- That the maker finds a puzzle at all, and keeps to the limits in NOTES.md on the number and size of hidden lakes.
+- That a seed repeats, also on one core, and that a booklet's puzzles are independent of each other.
+- The options, the plain text and saving.
+- That the pages show the right clues, numbers, shores and gold lakes, and that nothing is covered, cut off or too small. test/read_back.py reads them out of the SVG, and solves the smaller puzzles with a search of its own. test/largest.py reads back 30×30 grids. They use no browser: test/paper.py works out what ends up on top, and estimates how wide a line of text is.
