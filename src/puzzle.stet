@@ -84,6 +84,9 @@ pub fn Puzzle.hidden_lakes(self) -> List<List<Int>> {
     prove any listed in lakes { listed.has(lake[0]) }
     if lakes.first_where(listed => listed.has(lake[0])) is some(listed) {
       lemmas.lake_is_the_same_from_within(@clues.grid, @solution, listed[0], listed, lake[0], lake)
+
+      // The listed lake has the same squares, so it has no clue either.
+      prove hidden.has(listed)
     }
   }
 
