@@ -2,6 +2,7 @@
 
 It knows only what the booklet uses, and refuses the rest, since that might hide or move a mark.
 """
+import math
 import re
 from collections import defaultdict, namedtuple
 
@@ -10,7 +11,9 @@ INHERITED = {
     "fill", "stroke", "stroke-width", "stroke-linecap",
     "font-family", "font-size", "font-weight", "text-anchor",
 }
-PLACING = {"x", "y", "width", "height", "viewBox", "overflow", "d"}
+PLACING = {"x", "y", "width", "height", "viewBox", "preserveAspectRatio", "overflow", "d"}
+
+PIXEL = 25.4 / 96
 
 # A letter's box is a guess, in parts of the font's size. It's wide for Helvetica and Georgia.
 LETTER_WIDTH, ASCENT, DESCENT = 0.56, 0.75, 0.2
@@ -35,17 +38,24 @@ class Box(namedtuple("Box", "left top right bottom")):
         return Box(min(lefts), min(tops), max(rights), max(bottoms))
 
 
-class View(namedtuple("View", "x y scale")):
+class View(namedtuple("View", "x y across down")):
     """Says where an element's own origin and units are on the paper."""
 
+    def point(self, x, y):
+        return self.x + x * self.across, self.y + y * self.down
+
     def box(self, x, y, width=0, height=0):
-        left, top = self.x + x * self.scale, self.y + y * self.scale
-        edges = left, top, left + width * self.scale, top + height * self.scale
+        edges = *self.point(x, y), *self.point(x + width, y + height)
         return Box(*(round(edge, 6) for edge in edges))
 
 
+def length(text):
+    """Returns a length in the units of the view that it's in. The outermost view's are pixels."""
+    return float(text[:-2]) / PIXEL if text.endswith("mm") else float(text.removesuffix("px"))
+
+
 def number(element, name):
-    return float(element.get(name, "0").removesuffix("mm"))
+    return length(element.get(name, "0"))
 
 
 def shapes(element):
@@ -65,14 +75,19 @@ def shapes(element):
 
 class Paper:
     def __init__(self, root):
-        assert root.get("width").endswith("mm") and root.get("height").endswith("mm")
+        self.view = View(0, 0, PIXEL, PIXEL)
         self.marks, self.frames, self.nearby = [], {}, defaultdict(list)
-        self.paint(root, View(0, 0, 1), {"fill": "black", "stroke": "none"}, [])
+        self.paint(root, self.view, {"fill": "black", "stroke": "none"}, [])
         for mark in self.marks:
             left, top, right, bottom = (int(edge // 10) for edge in mark.box)
             for x in range(left, right + 1):
                 for y in range(top, bottom + 1):
                     self.nearby[x, y].append(mark)
+
+    def sheet(self, index):
+        """Returns the part of the picture that a browser prints on one sheet."""
+        width, height = self.sheet_pixels
+        return self.view.box(0, index * height, width, height)
 
     def at(self, x, y):
         """Returns the marks that cover a point, with the one that shows first."""
@@ -86,10 +101,13 @@ class Paper:
         x, y = number(element, "x"), number(element, "y")
         if tag == "svg":
             width, height = number(element, "width"), number(element, "height")
-            frame = self.frames[element] = view.box(x, y, width, height)
+            self.frames[element] = view.box(x, y, width, height)
             *origin, across, down = map(float, element.get("viewBox", f"0 0 {width} {height}").split())
-            assert origin == [0, 0] and across * height == down * width
-            view, parents = View(frame.left, frame.top, view.scale * width / across), parents + [element]
+            is_stretched = element.get("preserveAspectRatio") == "none"
+            assert origin == [0, 0] and (is_stretched or math.isclose(across * height, down * width))
+            view = View(*view.point(x, y), view.across * width / across, view.down * height / down)
+            assert math.isclose(view.across, view.down, rel_tol=1e-4), "the squares aren't square"
+            parents = parents + [element]
         elif tag == "text":
             size = float(style["font-size"])
             width = len(element.text) * size * LETTER_WIDTH
@@ -98,11 +116,13 @@ class Paper:
             self.add("text", box, style["fill"], style.get("font-weight"), element, parents)
         elif tag in ("rect", "path"):
             for kind, *shape in shapes(element):
-                weight = float(style.get("stroke-width", 1)) * view.scale if kind == "line" else 0
+                weight = float(style.get("stroke-width", 1)) * view.across if kind == "line" else 0
                 color = style["stroke" if kind == "line" else "fill"]
                 self.add(kind, view.box(*shape).grown(weight / 2), color, weight, element, parents)
         elif tag == "style":
-            assert element.text == "@page { size: 210mm 297mm; margin: 0 }"
+            # Chromium rounds a sheet's size up to whole pixels.
+            size = re.fullmatch(r"@page { size: (\S+) (\S+); margin: 0 }", element.text).groups()
+            self.sheet_pixels = [math.ceil(length(side)) for side in size]
         else:
             assert tag in ("g", "title"), tag
         for child in element:

@@ -6,7 +6,7 @@ import subprocess
 from itertools import combinations, islice, product
 from xml.etree import ElementTree
 
-from paper import SVG, Box, Paper, contrast
+from paper import PIXEL, SVG, Paper, contrast
 
 GOLD = "#f7bd45"
 UNIT = 100
@@ -146,11 +146,13 @@ def check_puzzle(paper, puzzle, key, width, height, search):
 
 
 def check_pages(paper, root, seed):
-    """The pages are A4 sheets one below the other, and nothing on one is on top of anything else."""
+    """Each page fills the A4 sheet that it's printed on, and nothing on it is on top of anything else."""
     pages = root.findall(SVG + "svg")
-    assert paper.frames[root] == Box(0, 0, 210, 297 * len(pages))
+    first, last = paper.sheet(0), paper.sheet(len(pages) - 1)
+    assert abs(first.right - 210) < PIXEL / 2 and abs(first.bottom - 297) < PIXEL / 2
+    assert paper.frames[root] == first.around([last]), "the pages don't end where the sheets do"
     for index, page in enumerate(pages):
-        sheet = Box(0, 297 * index, 210, 297 * (index + 1))
+        sheet = paper.sheet(index)
         assert paper.frames[page] == sheet, f"page {index + 1} is out of place"
 
         own = set(page.iter())
