@@ -7,6 +7,11 @@ import ./layout { body, page_height, page_width }
 import ./puzzle { Puzzle }
 import ./solver { Grade }
 
+// A4 in whole pixels. A browser cuts a picture into sheets at whole pixels, so pages of exactly
+// 297 mm would slip a little further off each sheet.
+const sheet_width = 794
+const sheet_height = 1123
+
 // A puzzle's squares have to be large enough to write in, and a key's only to read.
 table View | min_square: Int {
   clues    | 90
@@ -78,12 +83,12 @@ fn figure(entry: Entry, view: View, frame: Frame) -> Html {
 // The style makes a browser print one page to a sheet. Html allows none in an SVG, so this is Text.
 fn bind(pages: [Html], seed: Int) -> Text {
   sheets = List.filled_by(pages.size, at => sheet(pages[at], at, seed))
-  height = pages.size * page_height
+  height = pages.size * sheet_height
   """
-    <svg xmlns='http://www.w3.org/2000/svg' width='{page_width / 10}mm' height='{height / 10}mm'
-      viewBox='0 0 {page_width} {height}' font-family='Helvetica, Arial, sans-serif' fill='{ink}'>
+    <svg xmlns='http://www.w3.org/2000/svg' width='{sheet_width}' height='{height}'
+      viewBox='0 0 {sheet_width} {height}' font-family='Helvetica, Arial, sans-serif' fill='{ink}'>
     <title>{title}</title>
-    <style>@page \{ size: 210mm 297mm; margin: 0 }</style>
+    <style>@page \{ size: {sheet_width}px {sheet_height}px; margin: 0 }</style>
     {Html.join(sheets).xml()}</svg>
 
     """
@@ -92,7 +97,8 @@ fn bind(pages: [Html], seed: Int) -> Text {
 fn sheet(page: Html, index: Int, seed: Int) -> Html {
   footer = page_height - 110
   """
-    <svg y='{index * page_height}' width='{page_width}' height='{page_height}'>
+    <svg y='{index * sheet_height}' width='{sheet_width}' height='{sheet_height}'
+      viewBox='0 0 {page_width} {page_height}' preserveAspectRatio='none'>
     <rect width='{page_width}' height='{page_height}' fill='white'/>
     {page}<text x='{body.x}' y='{footer}' font-size='30'>{title}, seed {seed}</text>
     <text x='{body.x + body.width}' y='{footer}' font-size='30' text-anchor='end'>{index + 1}</text>
