@@ -12,3 +12,10 @@ test "the map isn't the solution of a puzzle that drew the same lakes" {
   twin = Puzzle.of(clues) else panic("a full grid has one solution")
   expect page(Booklet { ..empty, puzzles: [twin] }) != page(empty)
 }
+
+test "the cover doesn't show the key of a puzzle that's like its usual example" {
+  book = booklet.make([booklet.Plan { grade: :easy, width: 4, height: 4 }], 2)
+  key = drawing.key(book.puzzles[0], body).xml()
+  (_, some(unframed)) = key.cut_text("viewBox") else panic("a picture's place comes first")
+  expect page(book).xml().count(unframed) == 0
+}
