@@ -17,7 +17,14 @@ const instructions: List<Text> = [
   "Every puzzle has exactly one solution.",
 ]
 
+spec fn gives_nothing_away(book: Booklet, numbers: [Int]) -> Bool {
+  every puzzle in book.puzzles { puzzle.solution != numbers }
+}
+
 pub fn page(book: Booklet) -> Html {
+  claim before drawing.map(_, numbers, _) { gives_nothing_away(book, numbers) }
+  claim before drawing.key(sample, _) { gives_nothing_away(book, sample.solution) }
+
   middle = page_width / 2
   var lines = List<Html>()
   for at, line in instructions {
@@ -44,7 +51,7 @@ fn banner(book: Booklet) -> Html {
 
 // The first puzzle starts from these random numbers too, so it may have drawn the same lakes.
 fn scenery(grid: Grid, book: Booklet) -> List<Int> {
-  claim every puzzle in book.puzzles { puzzle.solution != result }
+  claim gives_nothing_away(book, result)
 
   var rng = random.new(book.seed)
   loop {
