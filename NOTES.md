@@ -22,4 +22,4 @@
 - If 1,000 attempts find no puzzle of a grade, nothing is printed or saved. That has only been seen on grids where none keeps these rules, all of four squares or fewer: easy on two squares, medium on one to four, and hard on a single row or column of one, three or four.
 - Puzzles are made independently, so on a tiny grid one may come up twice.
 - `--out` replaces a file that's already there.
-- The map on the cover is never the solution of one of the booklet's puzzles. The cover's example is always the same 4×4 puzzle, which a booklet of that size may have too.
+- Neither the cover's map nor its example is the solution of one of the booklet's puzzles. The example is always the same 4×4 puzzle, unless that rules it out.

@@ -32,7 +32,7 @@ The proofs rest on the rules as src/rules.stet words them. They say what holds w
 **Checked on every run.** The program throws away what fails one of these checks, and is proved to let none of it through:
 - A solution keeps the clues, every square is in a lake whose area equals its number, and equal lakes never share a side.
 - A puzzle has the grade that was asked for, and a hidden lake.
-- The lakes that are chosen for the cover's map aren't the solution of one of the puzzles.
+- The lakes that the cover draws, in its map and its example, aren't the solution of one of the puzzles.
 
 **Only tested:**
 - That the rules mean what the spec says. Small grids are compared with a model that tries every set of walls.

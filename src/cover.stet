@@ -31,7 +31,7 @@ pub fn page(book: Booklet) -> Html {
     lines.push("<text x='{middle}' y='{1540 + at * 75}'>{line}</text>\n")
   }
 
-  sample = example()
+  sample = example(book)
   left = Frame { x: middle - 660, y: 2000, width: 560, height: 560 }
   right = Frame { ..left, x: middle + 100 }
   """
@@ -60,7 +60,13 @@ fn scenery(grid: Grid, book: Booklet) -> List<Int> {
   }
 }
 
-fn example() -> Puzzle {
+// Every booklet has the same example, unless one of its puzzles has those lakes.
+fn example(book: Booklet) -> Puzzle {
+  claim gives_nothing_away(book, result.solution)
+
   var rng = random.new(2)
-  maker.make(Grid(4, 4), :easy, edit rng) else panic("this seed is known to make a puzzle")
+  loop {
+    sample = maker.make(Grid(4, 4), :easy, edit rng) else panic("this size has easy puzzles")
+    if book.puzzles.all(puzzle => puzzle.solution != sample.solution) { return sample }
+  }
 }

@@ -2,7 +2,9 @@ import ./board { Board }
 import ./rules { Digit }
 
 test "the example has the one gold lake that its caption speaks of" {
-  expect example().hidden_lakes().map(lake => lake.size) == [2]
+  usual = example(Booklet { seed: 1, puzzles: [] })
+  expect usual.hidden_lakes().map(lake => lake.size) == [2]
+  expect example(Booklet { seed: 1, puzzles: [usual] }).hidden_lakes().size == 1
 }
 
 test "the map isn't the solution of a puzzle that drew the same lakes" {
