@@ -87,16 +87,20 @@ fn dead_end(board: Board, move: Move) -> List<Move>? {
 
   // README.md promises this number, so it doesn't come from `max_chain`.
   claim if result is some(forced) { forced.size <= 8 }
+  claim Board.write.calls.size <= 1 + 8  // The supposed move is written too.
 
   var trial = copy board, chain: List<Move> = [move]
   trial.write(move)
   for link in 0..max_chain + 1 {
+    invariant Board.write.calls.size == chain.size
     invariant every numbers: List<Int> {
       if board.is_solved_by(numbers) and move.is_in(numbers) { trial.is_solved_by(numbers) }
     }
 
     written = chain.get(link)?.square else break
     for square in [written] + board.grid.neighbors[written] {
+      invariant Board.write.calls.size == chain.size
+
       moves = choices.by_counting(trial, square) else continue
       if moves.is_empty() { return chain.split_off(1) }
       if moves is [forced] and chain.size <= max_chain {
