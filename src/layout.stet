@@ -8,6 +8,10 @@ pub const page_height = 2970
 // The part of a page between its heading and its footer.
 pub const body = Frame { x: 150, y: 330, width: 1800, height: 2430 }
 
+// The body leaves margins of at least 15 mm on an A4 page.
+claim 150 <= body.x and body.x + body.width <= 2100 - 150
+claim 150 <= body.y and body.y + body.height <= 2970 - 150
+
 // Each grid has this much room above it, for its caption.
 const caption_height = 130
 const gutter = 110
