@@ -115,6 +115,31 @@ test "a grade has its usual width, and a grid is square, unless the options say 
   expect sizes(Options { ..options, height: 5 }) == [(7, 5), (9, 5), (11, 5)]
 }
 
+test "each chosen grade gets --count plans of the chosen size" (
+  grades: List<Grade>,
+  count: u16,
+  width: Side,
+  height: Side,
+) {
+  options = Options {
+    out: none,
+    grades,
+    count: Int(count) + 1,
+    width,
+    height,
+    seed: none,
+    text: false,
+  }
+
+  plans = options.plans()
+  for grade in Grade.all {
+    wanted = if grades.is_empty() or grades.has(grade) { Int(options.count) } else { 0 }
+    expect plans.count(plan => plan.grade == grade) == wanted
+  }
+
+  expect plans.all(plan => plan.width == width and plan.height == height)
+}
+
 test "options that are out of range are refused" with scenarios {
   arguments = each("--width 0", "--height 31", "-n 0", "-g tricky", "-s x")
   with_tool(() => {
