@@ -186,18 +186,26 @@ def check_booklet(arguments, sizes, search=False):
     return svg
 
 
+def cells_in(rows):
+    return {(x, y): cell for y, row in enumerate(rows.splitlines()) for x, cell in enumerate(row.split())}
+
+
 def check_against_text(svg, text):
-    """Each puzzle has the clues that --text prints, and is under the heading of its grade."""
+    """Each puzzle and key is as --text prints it, and a puzzle is under the heading of its grade."""
     printed = re.findall(r"Puzzle \d+, (\w+)\n([\d. \n]+)", text.decode())
     root = ElementTree.fromstring(svg)
     headings = {picture: page.findtext(SVG + "text") for page in root for picture in page}
     for puzzle, (grade, rows) in zip(figures(root, "Puzzle"), printed, strict=True):
         assert headings[puzzle] == grade.title()
-        assert numbers_in(puzzle) == {
-            (x, y): int(cell)
-            for y, row in enumerate(rows.splitlines())
-            for x, cell in enumerate(row.split())
-            if cell != "."
+        clues = {square: int(cell) for square, cell in cells_in(rows).items() if cell != "."}
+        assert numbers_in(puzzle) == clues
+
+    printed = re.findall(r"Key \d+\n([\d* \n]+)", text.decode())
+    for key, rows in zip(figures(root, "Key"), printed, strict=True):
+        gold = {square for square, _ in strokes(key, f"@fill='{GOLD}'")}
+        assert cells_in(rows) == {
+            square: f"{number}*" if square in gold else str(number)
+            for square, number in numbers_in(key).items()
         }
 
 
