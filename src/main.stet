@@ -13,7 +13,7 @@ data Options {
   count: Count = 4,     // puzzles of each grade
   width: Side?,         // squares across (default 7, 9 or 11, by grade)
   height: Side?,        // squares down (default the same as the width)
-  seed: Int?,           // make the booklet that has this seed on it (default a new one)
+  seed: Int?,           // with the same options, makes that booklet again (default a new one)
   text: Bool,           // write plain text, in place of SVG
 }
 
