@@ -15,7 +15,7 @@ The booklet is one SVG with a cover, the puzzles and the keys. Open it in a brow
 | medium | 9×9 | A lake would run out of room without some square, or only one number fits a gap of up to nine squares. |
 | hard | 11×11 | Suppose a number, and follow up to eight forced moves to a contradiction. |
 
-It exits with 1 if the grid is too small for the grade or the file can't be saved, and with 2 for a wrong option.
+It exits with 1 if the grid is too small for the grade or the file can't be saved, with 2 for a wrong option, and with 102 if `--count` is so large that memory runs out.
 
 ## How sure it is
 
@@ -25,9 +25,9 @@ The proofs rest on the rules as src/rules.stet words them. They say what holds w
 - No puzzle has a second solution, even with extra lakes of any size that contain no clue. Each step of the solver keeps every solution, and a `Puzzle` (src/puzzle.stet) is only made from clues that it has finished.
 - Two squares are neighbors just when they share a side.
 - The lakes that a key is told to highlight are just those that have no clue. Drawing them is only tested.
-- The solver finishes a puzzle at its grade, and gets stuck at each easier one. It follows a supposition for at most eight moves. That its reasoning is that of the table above is only tested.
+- The solver finishes a puzzle at its grade, and gets stuck at each easier one. It writes at most eight moves after a supposition. That its reasoning is that of the table above is only tested.
 - A booklet has one puzzle for each that was planned, with that plan's grade and size. Turning the options into plans is only tested.
-- The places for a page's grids are inside its margins and apart, with room for their captions. That each grid is drawn in a place of its own is only tested.
+- The places for a page's grids are at least 15 mm from its edges and apart, with room for their captions. That each grid is drawn in a place of its own is only tested.
 
 **Checked on every run.** The program throws away what fails one of these checks, and is proved to let none of it through:
 - A solution keeps the clues, every square is in a lake whose area equals its number, and equal lakes never share a side.
@@ -41,3 +41,4 @@ The proofs rest on the rules as src/rules.stet words them. They say what holds w
 - That a seed repeats, also on one core, and that a booklet's puzzles are independent of each other.
 - The options, the plain text and saving.
 - That the pages show the right clues, numbers, shores and gold lakes, and that nothing is covered, cut off or too small. test/read_back.py reads them out of the SVG, and solves the smaller puzzles with a search of its own. test/largest.py reads back 30×30 grids. They use no browser: test/paper.py works out what ends up on top, and estimates how wide a line of text is.
+- That each page is printed in place on a sheet of its own. test/printed.py prints 151 pages in Chromium, and is skipped if that isn't installed. No other browser has been tried, and no real printer.
