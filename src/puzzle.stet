@@ -81,7 +81,6 @@ pub fn Puzzle.hidden_lakes(self) -> List<List<Int>> {
       }
     }
   } by {
-    prove any listed in lakes { listed.has(lake[0]) }
     if lakes.first_where(listed => listed.has(lake[0])) is some(listed) {
       lemmas.lake_is_the_same_from_within(@clues.grid, @solution, listed[0], listed, lake[0], lake)
 

@@ -64,9 +64,6 @@ pub fn lakes(grid: Grid, numbers: [Int]) -> List<List<Int>> {
 
   around = grid.squares().map(square => lake_at(grid, numbers, square))
   listed = around.filter(lake => lake.min() == lake[0])
-  prove if is_solution(grid, numbers) {
-    every square in 0..grid.area() { is_lake(grid, numbers, square, around[square]) }
-  }
 
   prove every square in 0..grid.area() {
     if is_solution(grid, numbers) {
