@@ -27,7 +27,7 @@ The proofs rest on the rules as src/rules.stet words them. They say what holds w
 - The lakes that a key is told to highlight are just those that have no clue. Drawing them is only tested.
 - The solver finishes a puzzle at its grade, and gets stuck at each easier one. It writes at most eight moves after a supposition. That its reasoning is that of the table above is only tested.
 - A booklet has one puzzle for each that was planned, with that plan's grade and size. Turning the options into plans is only tested.
-- The places for a page's grids are at least 15 mm from its edges and apart, with room for their captions. That each grid is drawn in a place of its own is only tested.
+- The places for the puzzles and keys are at least 15 mm from a page's edges and apart, with room for their captions. That each is drawn in a place of its own is only tested, and so is the cover's layout.
 
 **Checked on every run.** The program throws away what fails one of these checks, and is proved to let none of it through:
 - A solution keeps the clues, every square is in a lake whose area equals its number, and equal lakes never share a side.
