@@ -1,0 +1,51 @@
+import ./samples
+
+fn at(line: Int, rows: Str) -> Listing { Listing { line, clues: samples.board(rows) } }
+
+fn full_of(square: Str, width: Int, height: Int) -> Text {
+  "{"{square} ".repeat(width)}\n".repeat(height)
+}
+
+test "a blank line or a heading ends a grid" {
+  text = "Lakes, seed 3\n1 .\n. 9\n \t\n\n3 . .\nPuzzle 9, tricky\n.\n2"
+  expect puzzles(text) == [at(2, "1. .9"), at(6, "3.."), at(8, ". 2")]
+}
+
+test "only a grid directly under a Key heading is skipped, and it isn't read" {
+  expect puzzles("Key 1\n9* x\n1\n\n2 .\nKeys\n?\nPuzzle\n1") == [at(5, "2."), at(9, "1")]
+  expect puzzles("Key 1\n\n2 .\nKey 2\nPuzzle 2\n1") == [at(3, "2."), at(6, "1")]
+  expect puzzles(concat(["Puzzle ", [0xe9], "\n1\nKey\n", [0xff]])) == [at(2, "1")]
+}
+
+test "tabs, stray spaces, Windows line ends and a byte order mark are fine" {
+  expect puzzles("\u{feff}Puzzle\r\n 1\t \t. \r\n.\t3\r\n\r\n2 .\r\n")
+    == [at(2, "1. .3"), at(5, "2.")]
+}
+
+test "text may have no puzzle" {
+  expect puzzles(each("", "\n \n", "Lakes\nPuzzle 1\nKey 1\n1\n")).is_empty()
+}
+
+test "a square is a dot or one digit from 1 to 9" {
+  square =
+    each("0", "10", "01", "+1", "2*", "..", "x", ":", "３", "1\u{a0}", "\u{c}", "1\r2", "key")
+  expect puzzles("1\n\n. .\n. {square}\n") fails BadRow { line: 4, mistake: :bad_square }
+}
+
+test "the first bad row is the one that's named" {
+  expect puzzles("3 . .\n\n. 5 4 4\n. . 4\n1 . 0 5\n") fails BadRow { line: 4, mistake: :uneven }
+  expect puzzles(". .\n. . .\n") fails BadRow { line: 2, mistake: :uneven }
+  expect puzzles(". 0\n.\n") fails BadRow { line: 1, mistake: :bad_square }
+  expect puzzles(".\n Puzzle\n") fails BadRow { line: 2, mistake: :bad_square }
+  expect puzzles(".\nx\n{full_of(".", 1, 40)}") fails BadRow { line: 2, mistake: :bad_square }
+}
+
+test "a side may be 30 squares, and no more" {
+  expect puzzles(full_of("1", 30, 30))[0].clues.cells.size == 900
+  expect puzzles("\n{full_of(".", 31, 2)}") fails BadRow { line: 2, mistake: :too_large }
+  expect puzzles("\n{full_of(".", 2, 40)}") fails BadRow { line: 32, mistake: :too_large }
+}
+
+test "any bytes are read, or refused at one of their lines" (text: List<u8>) {
+  _ = puzzles(text) catch e { expect 1 <= e.line <= text.lines().size }
+}
