@@ -1,4 +1,4 @@
-// A set of puzzles that one seed makes.
+// A set of puzzles that one seed makes, or that someone brought.
 import cores
 import random
 import ./grid { Grid, Side }
@@ -17,7 +17,21 @@ pub spec fn Plan.is_met_by(self, puzzle: Puzzle) -> Bool {
     and puzzle.clues.grid.height == @height
 }
 
-pub data Booklet { seed: Int, puzzles: List<Puzzle> }
+// A booklet of brought puzzles has no seed.
+pub data Booklet { seed: Int?, puzzles: List<Puzzle> }
+
+pub fn Booklet.of(puzzles: [Puzzle]) -> Booklet {
+  claim result.seed is none and is_permutation(result.puzzles, puzzles)
+  claim every at in 1..result.puzzles.size {
+    Int(result.puzzles[at - 1].grade) <= Int(result.puzzles[at].grade)
+  }
+
+  Booklet { seed: none, puzzles: puzzles.sorted_by(puzzle => Int(puzzle.grade)) }
+}
+
+pub fn Booklet.label(self) -> Text {
+  if @seed is some(seed) { "{title}, seed {seed}" } else { title }
+}
 
 pub data NotFound { plan: Plan }
 

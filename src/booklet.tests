@@ -1,3 +1,5 @@
+import ./samples
+
 const easy = Plan { grade: :easy, width: 6, height: 5 }
 const medium = Plan { grade: :medium, width: 5, height: 6 }
 
@@ -18,4 +20,9 @@ test "a puzzle is the same whatever comes before and after it" {
 test "one plan that has no puzzle fails the whole booklet" {
   impossible = Plan { grade: :hard, width: 1, height: 1 }
   expect make([easy, impossible, easy], 1) fails NotFound { plan: Plan { grade: :hard, .. } }
+}
+
+test "brought puzzles come easiest first, and otherwise as they were given, with their repeats" {
+  given = ["1...1", "3..", ".4..", "1. ..", "1", "3.."].map(rows => samples.puzzle(rows))
+  expect Booklet.of(given).puzzles == [1, 4, 5, 2, 0, 3].map(at => given[at])
 }

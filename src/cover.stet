@@ -4,7 +4,7 @@ import random
 import ./booklet { Booklet, title }
 import ./divide
 import ./drawing { Frame }
-import ./grid { Grid }
+import ./grid { Grid, Side }
 import ./layout { body, page_width }
 import ./maker
 import ./puzzle { Puzzle }
@@ -16,6 +16,8 @@ const instructions: List<Text> = [
   "A lake may hold several clues, or one, or none at all.",
   "Every puzzle has exactly one solution.",
 ]
+
+const small_examples = 10
 
 spec fn gives_nothing_away(book: Booklet, numbers: [Int]) -> Bool {
   every puzzle in book.puzzles { puzzle.solution != numbers }
@@ -53,7 +55,7 @@ fn banner(book: Booklet) -> Html {
 fn scenery(grid: Grid, book: Booklet) -> List<Int> {
   claim gives_nothing_away(book, result)
 
-  var rng = random.new(book.seed)
+  var rng = random.new(book.seed else 0)
   loop {
     numbers = divide.into_lakes(grid, edit rng)
     if book.puzzles.all(puzzle => puzzle.solution != numbers) { return numbers }
@@ -64,9 +66,13 @@ fn scenery(grid: Grid, book: Booklet) -> List<Int> {
 fn example(book: Booklet) -> Puzzle {
   claim gives_nothing_away(book, result.solution)
 
-  var rng = random.new(2)
+  var rng = random.new(2), attempts = 0
   loop {
-    sample = maker.make(Grid(4, 4), :easy, edit rng) else panic("this size has easy puzzles")
+    // A file can hold every 4x4 solution, so for brought puzzles the example may have to grow.
+    side: Side = if book.seed is none and attempts >= small_examples { 5 } else { 4 }
+    attempts += 1
+    sample = maker.make(Grid(side, side), :easy, edit rng) else panic("this size has easy puzzles")
+    if sample.hidden_lakes().size > 1 { continue }  // The caption speaks of one.
     if book.puzzles.all(puzzle => puzzle.solution != sample.solution) { return sample }
   }
 }

@@ -21,3 +21,11 @@ test "the cover doesn't show the key of a puzzle that's like its usual example" 
   (_, some(unframed)) = key.cut_text("viewBox") else panic("a picture's place comes first")
   expect page(book).xml().count(unframed) == 0
 }
+
+test "an example is found even if the brought puzzles rule out one after another" {
+  var book = Booklet { seed: none, puzzles: [] }
+  for _ in 0..=small_examples { book.puzzles.push(example(book)) }
+  expect book.puzzles[0] == example(Booklet { seed: 1, puzzles: [] })
+  expect book.puzzles.last()?.clues.grid.width == 5
+  expect book.puzzles.all(sample => sample.hidden_lakes().size == 1)
+}

@@ -45,7 +45,7 @@ pub fn render(book: Booklet) -> Text {
   }
 
   pages += section("Keys", key_advice, entries, :key)
-  bind(pages, book.seed)
+  bind(pages, book.label())
 }
 
 // Returns as many pages as the entries need.
@@ -81,8 +81,8 @@ fn figure(entry: Entry, view: View, frame: Frame) -> Html {
 }
 
 // The style makes a browser print one page to a sheet. Html allows none in an SVG, so this is Text.
-fn bind(pages: [Html], seed: Int) -> Text {
-  sheets = List.filled_by(pages.size, at => sheet(pages[at], at, seed))
+fn bind(pages: [Html], label: Str) -> Text {
+  sheets = List.filled_by(pages.size, at => sheet(pages[at], at, label))
   height = pages.size * sheet_height
   """
     <svg xmlns='http://www.w3.org/2000/svg' width='{sheet_width}' height='{height}'
@@ -94,13 +94,13 @@ fn bind(pages: [Html], seed: Int) -> Text {
     """
 }
 
-fn sheet(page: Html, index: Int, seed: Int) -> Html {
+fn sheet(page: Html, index: Int, label: Str) -> Html {
   footer = page_height - 110
   """
     <svg y='{index * sheet_height}' width='{sheet_width}' height='{sheet_height}'
       viewBox='0 0 {page_width} {page_height}' preserveAspectRatio='none'>
     <rect width='{page_width}' height='{page_height}' fill='white'/>
-    {page}<text x='{body.x}' y='{footer}' font-size='30'>{title}, seed {seed}</text>
+    {page}<text x='{body.x}' y='{footer}' font-size='30'>{label}</text>
     <text x='{body.x + body.width}' y='{footer}' font-size='30' text-anchor='end'>{index + 1}</text>
     </svg>
 

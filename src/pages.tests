@@ -12,3 +12,9 @@ test "a long section runs over several pages, and every puzzle has its key" {
     expect back?.count(">Key {number}<") == 1
   }
 }
+
+test "a booklet of brought puzzles shows no seed" {
+  svg = render(Booklet.of([samples.puzzle("3..")]))
+  expect svg.count("font-size='30'>Lakes of the Right Size</text>") == 3
+  expect not svg.contains("seed")
+}

@@ -1,9 +1,9 @@
 // Writes a booklet as text, for a terminal or for another program.
-import ./booklet { Booklet, title }
+import ./booklet { Booklet }
 import ./puzzle { Puzzle }
 
 pub fn render(book: Booklet) -> Text {
-  var text = "{title}, seed {book.seed}\n"
+  var text = "{book.label()}\n"
   for at, puzzle in book.puzzles {
     text.add("\nPuzzle {at + 1}, {puzzle.grade}\n{clues(puzzle)}")
   }

@@ -1,4 +1,9 @@
+import random
+import ./grid { Grid, Side }
+import ./maker
+import ./reading
 import ./samples
+import ./solver { Grade }
 
 test "the puzzles come before the keys, which star the hidden lakes" {
   book = Booklet { seed: 7, puzzles: [samples.puzzle("3....1"), samples.puzzle("1. ..")] }
@@ -20,4 +25,14 @@ test "the puzzles come before the keys, which star the hidden lakes" {
     3* 3*
 
     """
+}
+
+test "a booklet's text reads back as the same puzzles, grades and keys" {
+  (width, height): (Side, Side) = each((6, 5), (1, 30), (30, 1))
+  var rng = random.new(each(0..3))
+  made = Grade.all.filter_map(grade => maker.make(Grid(width, height), grade, edit rng))
+  expect made.size == 3
+
+  text = render(Booklet { seed: each(none, some(-7)), puzzles: made })
+  expect reading.puzzles(text).filter_map(listing => Puzzle.of(listing.clues)) == made
 }
