@@ -24,6 +24,38 @@ const layouts = [(1, 1), (1, 2), (2, 1), (2, 2), (2, 3), (3, 4)].map(((columns, 
   rows,
 })
 
+// One page of a section. It holds `count` of the grids, starting at `first`.
+pub data PagePlan { first: Int, count: Int, layout: Layout }
+
+// Plans pages for grids of these widths and heights, all with the layout that the largest needs.
+pub fn alike(sizes: [(Side, Side)], min_square: Int) -> List<PagePlan> {
+  width = sizes.map(size => size.0).max() else return []
+  height = sizes.map(size => size.1).max() else return []
+  layout = choose(sizes.size, width, height, min_square)
+  most = layout.per_page()
+  List.filled_by(sizes.size.ceil_div(most), page => PagePlan {
+    first: page * most,
+    count: min(most, sizes.size - page * most),
+    layout,
+  })
+}
+
+// Plans the fewest pages that keep the grids in order, by giving each page a layout of its own.
+pub fn packed(sizes: [(Side, Side)], min_square: Int) -> List<PagePlan> {
+  var plans = List<PagePlan>(), first = 0
+  while first < sizes.size {
+    var count = 1
+    while first + count < sizes.size and alike(sizes[first..][..count + 1], min_square).size == 1 {
+      count += 1
+    }
+
+    plans.push(PagePlan { ..alike(sizes[first..][..count], min_square)[0], first })
+    first += count
+  }
+
+  plans
+}
+
 // Chooses the layout that puts `count` grids on the fewest pages, and then the one with the largest
 // squares. A grid has a page to itself if sharing one would make them smaller than `min_square`.
 pub fn choose(count: Int, width: Side, height: Side, min_square: Int) -> Layout {

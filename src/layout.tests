@@ -27,3 +27,22 @@ test "larger grids get more of the page" {
   expect choose(4, 11, 11, 90).per_page() == 2
   expect choose(4, 30, 30, 90).per_page() == 1
 }
+
+test "each grid has one place, in order, with squares that are large enough" (
+  sizes: List<(Side, Side)>,
+) {
+  (wanted, least) = each((90, 60), (40, 40))
+  for plans in [alike(sizes, wanted), packed(sizes, wanted)] {
+    var next = 0
+    for plan in plans {
+      expect plan.first == next and 1 <= plan.count <= plan.layout.per_page()
+      for position, (width, height) in sizes[next..][..plan.count] {
+        expect plan.layout.frame(position, width, height).width >= least * width
+      }
+
+      next += plan.count
+    }
+
+    expect next == sizes.size
+  }
+}

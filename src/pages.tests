@@ -1,3 +1,8 @@
+import random
+import ./board { Board }
+import ./divide
+import ./grid { Grid, Side }
+import ./rules { Digit }
 import ./samples
 
 test "a long section runs over several pages, and every puzzle has its key" {
@@ -17,4 +22,28 @@ test "a booklet of brought puzzles shows no seed" {
   svg = render(Booklet.of([samples.puzzle("3..")]))
   expect svg.count("font-size='30'>Lakes of the Right Size</text>") == 3
   expect not svg.contains("seed")
+}
+
+fn page_count(book: Booklet) -> Int { render(book).count("<svg y=") }
+
+// Returns an easy puzzle that's all clues.
+fn full_puzzle(side: Side) -> Puzzle {
+  grid = Grid(side, side)
+  var rng = random.new(1)
+  clues = Board(grid, divide.into_lakes(grid, edit rng).map(number => Digit.of(number)))
+  Puzzle.of(clues) else panic("a full grid has one solution")
+}
+
+test "a 30x30 among twelve 7x7s adds at most four pages, wherever it comes" {
+  (small, large) = (List.filled(12, full_puzzle(7)), full_puzzle(30))
+  expect page_count(Booklet.of(small)) == 4
+  for at in 0..=12 {
+    expect page_count(Booklet.of(small[..at] + [large] + small[at..])) <= 8
+  }
+}
+
+test "a seed's booklet keeps one layout for each section" {
+  puzzles = List.filled(3, full_puzzle(7)) + [full_puzzle(30)]
+  expect page_count(Booklet { seed: 1, puzzles }) == 9
+  expect page_count(Booklet.of(puzzles)) == 5
 }
