@@ -18,6 +18,17 @@ pub spec fn Board.is_solved_by(self, numbers: [Int]) -> Bool {
   }
 }
 
+pub fn Board.accepts(self, numbers: [Int]) -> Bool {
+  claim result == @is_solved_by(numbers)
+
+  if numbers.size != @cells.size { return false }
+  for square, cell in @cells {
+    if cell is some(digit) and numbers[square] != digit { return false }
+  }
+
+  rules.follows_rules(@grid, numbers)
+}
+
 pub fn Board.new(take grid: Grid, take cells: List<Digit?>) -> Board {
   require cells.size == grid.area()
 
