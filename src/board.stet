@@ -98,3 +98,44 @@ pub fn Board.room(self, move: Move, dam: Int? = none) -> List<Int>? {
 
   none
 }
+
+// These squares are a whole lake of the solution, and none of them has a clue.
+pub spec fn Board.is_hidden_lake(self, solution: [Int], lake: [Int]) -> Bool {
+  lake.size > 0
+    and rules.is_lake(@grid, solution, lake[0], lake)
+    and every square in lake { @cells[square] is none }
+}
+
+// Returns a solution's lakes that contain no printed clue.
+pub fn Board.hidden_lakes(self, solution: [Int]) -> List<List<Int>> {
+  claim if @is_solved_by(solution) {
+    every lake in result { @is_hidden_lake(solution, lake) }
+  }
+
+  claim every lake: List<Int> {
+    if @is_solved_by(solution) and @is_hidden_lake(solution, lake) {
+      every square in lake {
+        any listed in result { listed.has(square) }
+      }
+    }
+  }
+
+  lakes = rules.lakes(@grid, solution)
+  hidden = lakes.filter(lake => lake.all(square => @is_blank(square)))
+  prove every lake: List<Int> {
+    if @is_solved_by(solution) and @is_hidden_lake(solution, lake) {
+      every square in lake {
+        any listed in hidden { listed.has(square) }
+      }
+    }
+  } by {
+    if lakes.first_where(listed => listed.has(lake[0])) is some(listed) {
+      lemmas.lake_is_the_same_from_within(@grid, solution, listed[0], listed, lake[0], lake)
+
+      // The listed lake has the same squares, so it has no clue either.
+      prove hidden.has(listed)
+    }
+  }
+
+  hidden
+}

@@ -1,6 +1,7 @@
 import random
 import ./grid { Grid, Side }
 import ./maker
+import ./puzzle { Puzzle }
 import ./reading
 import ./samples
 import ./solver { Grade }
@@ -35,4 +36,21 @@ test "a booklet's text reads back as the same puzzles, grades and keys" {
 
   text = render(Booklet { seed: each(none, some(-7)), puzzles: made })
   expect reading.puzzles(text).filter_map(listing => Puzzle.of(listing.clues)) == made
+}
+
+test "each solution's columns are one wider than its own longest entry" {
+  board = samples.board("1..........")
+  lakes = Verdict.several([1, 2, 2, 3, 3, 3, 5, 5, 5, 5, 5], [1] + List.filled(10, 10))
+  expect describe(lakes, board) == """
+    more than one solution
+    1  2* 2* 3* 3* 3* 5* 5* 5* 5* 5*
+    or
+    1   10* 10* 10* 10* 10* 10* 10* 10* 10* 10*
+
+    """
+
+  lake = Verdict.too_hard(List.filled(100, 100))
+  blank = samples.board(".......... ".repeat(10))
+  expect describe(lake, blank).lines()[1] == List.filled(10, "100*").join(" ")
+  expect describe(:undecided, blank) == "undecided\n"
 }

@@ -1,6 +1,5 @@
 // A puzzle that's fit to print.
 import ./board { Board }
-import ./lemmas
 import ./rules
 import ./solver { Grade }
 
@@ -52,42 +51,4 @@ fn solution_by(clues: Board, grade: Grade) -> List<Int>? {
   if rules.follows_rules(clues.grid, numbers) { numbers } else { none }
 }
 
-pub fn Puzzle.lakes(self) -> List<List<Int>> { rules.lakes(@clues.grid, @solution) }
-
-// These squares are a whole lake of the solution, and none of them has a clue.
-pub spec fn Puzzle.is_hidden_lake(self, lake: [Int]) -> Bool {
-  lake.size > 0
-    and rules.is_lake(@clues.grid, @solution, lake[0], lake)
-    and every square in lake { @clues.cells[square] is none }
-}
-
-// Returns the lakes that contain no printed clue.
-pub fn Puzzle.hidden_lakes(self) -> List<List<Int>> {
-  claim every lake in result { @is_hidden_lake(lake) }
-  claim every lake: List<Int> {
-    if @is_hidden_lake(lake) {
-      every square in lake {
-        any listed in result { listed.has(square) }
-      }
-    }
-  }
-
-  lakes = @lakes()
-  hidden = lakes.filter(lake => lake.all(square => @clues.is_blank(square)))
-  prove every lake: List<Int> {
-    if @is_hidden_lake(lake) {
-      every square in lake {
-        any listed in hidden { listed.has(square) }
-      }
-    }
-  } by {
-    if lakes.first_where(listed => listed.has(lake[0])) is some(listed) {
-      lemmas.lake_is_the_same_from_within(@clues.grid, @solution, listed[0], listed, lake[0], lake)
-
-      // The listed lake has the same squares, so it has no clue either.
-      prove hidden.has(listed)
-    }
-  }
-
-  hidden
-}
+pub fn Puzzle.hidden_lakes(self) -> List<List<Int>> { @clues.hidden_lakes(@solution) }

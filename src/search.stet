@@ -31,11 +31,11 @@ fn Search.explore(edit self, take sketch: Sketch, take changed: List<Int>) -> Bo
       return true
     }
 
-    changed = @around(guess.square)
     var trial = copy sketch
     trial.write(guess)
-    if not @explore(trial, changed) { return false }
+    if not @explore(trial, @around(guess.square)) { return false }
     sketch.bar(guess)
+    changed = @around(guess.square)
   }
 }
 

@@ -1,0 +1,40 @@
+// Judges a puzzle that someone brought.
+import ./board { Board }
+import ./puzzle { Puzzle }
+import ./search
+
+pub type Verdict =
+  | fit(Puzzle)
+  | no_solution
+  | several(first: List<Int>, second: List<Int>)
+  | too_hard(solution: List<Int>)
+  | undecided
+
+// What each verdict says, whatever lakes a solution might have without a clue.
+spec fn Verdict.is_true_of(self, clues: Board) -> Bool {
+  match self {
+    :fit(puzzle) => puzzle.clues == clues  // A Puzzle's own claims say the rest.
+    :no_solution => every numbers: List<Int> { not clues.is_solved_by(numbers) }
+    :several(first, second) =>
+      clues.is_solved_by(first) and clues.is_solved_by(second) and first != second
+    :too_hard(solution) => clues.is_solved_by(solution) and every other: List<Int> {
+      if clues.is_solved_by(other) { other == solution }
+    }
+    :undecided => clues.grid.area() > 25
+  }
+}
+
+pub fn Verdict.of(clues: Board) -> Verdict {
+  claim result.is_true_of(clues)
+
+  // Clues that a grade finishes are fit, however long a search of them would take.
+  if Puzzle.of(clues) is some(puzzle) { return :fit(puzzle) }
+
+  findings = search.run(clues)
+  match findings.solutions {
+    [a, b, ..] => if a < b { :several(a, b) } else { :several(b, a) }
+    _ if not findings.is_complete => :undecided
+    [only] => :too_hard(only)
+    [] => :no_solution
+  }
+}
