@@ -1,4 +1,4 @@
-import server/scenarios { CommandResult, read_file, run_command }
+import server/scenarios { CommandResult, read_file, run_command, write_file }
 
 fn with_tool(scene: fn()) {
   scenarios.run(main, autostart: false, files: [("old", "an earlier booklet")], scene)
@@ -108,6 +108,8 @@ test "a grade has its usual width, and a grid is square, unless the options say 
     height: none,
     seed: none,
     text: false,
+    from: [],
+    check: false,
   }
 
   expect sizes(options) == [(7, 7), (9, 9), (11, 11)]
@@ -129,11 +131,13 @@ test "each chosen grade gets --count plans of the chosen size" (
     height,
     seed: none,
     text: false,
+    from: [],
+    check: false,
   }
 
   plans = options.plans()
   for grade in Grade.all {
-    wanted = if grades.is_empty() or grades.has(grade) { Int(options.count) } else { 0 }
+    wanted = if grades.is_empty() or grades.has(grade) { Int(count) + 1 } else { 0 }
     expect plans.count(plan => plan.grade == grade) == wanted
   }
 
@@ -143,6 +147,227 @@ test "each chosen grade gets --count plans of the chosen size" (
 test "options that are out of range are refused" with scenarios {
   arguments = each("--width 0", "--height 31", "-n 0", "-g tricky", "-s x")
   with_tool(() => {
+    outcome = run_command(arguments)
+    expect outcome.exit_code == 2 and outcome.stdout == ""
+  })
+}
+
+test "--check grades the puzzles of an earlier run" with scenarios {
+  with_tool(() => {
+    write_file(
+      "run.txt",
+      """
+        Lakes of the Right Size, seed 3
+
+        Puzzle 1, easy
+        .  5  4  4
+        .  .  .  4
+        1  .  .  5
+
+        Puzzle 2, medium
+        .  2  4  .
+        4  .  .  2
+        1  .  .  1
+
+        Puzzle 3, hard
+        7  1  .  7
+        .  .  .  .
+        .  .  7  2
+
+        Key 1
+        2* 5  4  4
+        2* 5  4  4
+        1  5  5  5
+
+        Key 2
+        2  2  4  2
+        4  4  4  2
+        1  2* 2* 1
+
+        Key 3
+        7  1  7  7
+        7  7  7  2
+        2* 2* 7  2
+
+        """,
+    )
+    expect printed("--text --seed 3 --width 4 --height 3 --count 1") == read_file("run.txt")
+    expect printed("--check --from run.txt")
+      == "run.txt:4: easy, 1 hidden\nrun.txt:9: medium, 1 hidden\nrun.txt:14: hard, 1 hidden\n"
+  })
+}
+
+test "--check shows why a puzzle is unfit" with scenarios {
+  with_tool(() => {
+    input = "2 . 2\n\n. . . 4\n. . . 5\n. 1 . 4\n. . . 4\nPuzzle 9, easy\n3 . 2 .\n1 . . .\n6 . . 6\n. . 6 6\n\n\n3 . ."
+    stdout = """
+      -:1: no solution
+      -:3: more than one solution
+      4  4  4  4
+      5  5  5  5
+      2* 1  5  4
+      2* 4  4  4
+      or
+      4  4  4  4
+      5  5  5  5
+      5  1  4  4
+      2* 2* 4  4
+      -:8: too hard
+      3  3  2  2
+      1  3  4* 4*
+      6  4* 4* 6
+      6  6  6  6
+      -:14: easy, 0 hidden
+
+      """
+    expect run_command("--check --from -", input) == CommandResult { exit_code: 1, stdout }
+  })
+}
+
+test "--check allows for a clueless lake of ten" with scenarios {
+  with_tool(() => {
+    write_file("canal.txt", "1 3 3 3 2 2 3 3 3 1\n. . . . . . . . . .\n2 2 1 4 4 4 4 1 2 2\n")
+    stdout = "canal.txt:1: too hard\n1   3   3   3   2   2   3   3   3   1\n10* 10* 10* 10* 10* 10* 10* 10* 10* 10*\n2   2   1   4   4   4   4   1   2   2\n"
+    expect run_command("--from canal.txt --check") == CommandResult { exit_code: 1, stdout }
+  })
+}
+
+test "--from sets puzzles by their true grades, with new keys" with scenarios {
+  with_tool(() => {
+    write_file(
+      "a.txt",
+      """
+        Lakes of the Right Size, seed 3
+
+        Puzzle 3, easy
+        7  1  .  7
+        .  .  .  .
+        .  .  7  2
+
+        Puzzle 1, hard
+        .  5  4  4
+        .  .  .  4
+        1  .  .  5
+
+        Key 1
+        9* 9* x
+        1
+
+        """,
+    )
+    write_file("b.txt", ".\t2\t4\t.\r\n4\t.\t.\t2\r\n1\t.\t.\t1\r\n\r\n3\t.\t.\r\n")
+    expect printed("--from a.txt --from b.txt --text") == """
+      Lakes of the Right Size
+
+      Puzzle 1, easy
+      .  5  4  4
+      .  .  .  4
+      1  .  .  5
+
+      Puzzle 2, easy
+      3  .  .
+
+      Puzzle 3, medium
+      .  2  4  .
+      4  .  .  2
+      1  .  .  1
+
+      Puzzle 4, hard
+      7  1  .  7
+      .  .  .  .
+      .  .  7  2
+
+      Key 1
+      2* 5  4  4
+      2* 5  4  4
+      1  5  5  5
+
+      Key 2
+      3  3  3
+
+      Key 3
+      2  2  4  2
+      4  4  4  2
+      1  2* 2* 1
+
+      Key 4
+      7  1  7  7
+      7  7  7  2
+      2* 2* 7  2
+
+      """
+  })
+}
+
+test "an unfit puzzle stops the booklet" with scenarios {
+  with_tool(() => {
+    write_file("mine.txt", "3 . .\n\nPuzzle 2, easy\n. .\n. .\n")
+    outcome = run_command("--from mine.txt")
+    expect outcome.exit_code == 1 and outcome.stdout == ""
+    expect outcome.stderr.contains("mine.txt:4:")
+  })
+}
+
+test "a bad row is named by its file and line" with scenarios {
+  with_tool(() => {
+    write_file("typo.txt", "3 . .\n\n. 5 4 4\n. . 4\n1 . 0 5\n")
+    outcome = run_command("--check --from typo.txt")
+    expect outcome.exit_code == 2 and outcome.stdout == ""
+    expect outcome.stderr.contains("typo.txt:4")
+  })
+}
+
+test "each unfit puzzle is reported, and nothing is saved" with scenarios {
+  with_tool(() => {
+    write_file("my own", "1 1\n\n3 . .\n")
+    stderr = "my own:1: no solution\n-:2: more than one solution\n1* 2  2\nor\n2  2  1*\n"
+    expect run_command("--from 'my own' --from - -o old", input: "\n. 2 .")
+      == CommandResult { exit_code: 1, stderr }
+    expect read_file("old") == "an earlier booklet"
+  })
+}
+
+test "a file that's unreadable, empty or wrong stops everything, even after an unfit one"
+    with scenarios {
+  (name, problem) = each(
+    ("missing", "\"missing\": no such file or folder"),
+    ("keys", "keys: it has no puzzle"),
+    ("-", "-: it has no puzzle"),
+    ("old", "old:1: a square has to be . or one digit from 1 to 9"),
+  )
+  rest = each("--check", "-o new")
+  with_tool(() => {
+    write_file("keys", "Key 1\n1\n")
+    expect run_command("--from - --from {name} {rest}", input: "1\n\n2\n")
+      == CommandResult { exit_code: 2, stderr: "lakes: {problem}\n" }
+    expect read_file("new") is none
+  })
+}
+
+test "a booklet's text sets the same booklet again, even in its own file" with scenarios {
+  with_tool(() => {
+    made = printed("--text -s 1 -n 2 --width 4")
+    write_file("run", made)
+    svg = printed("--from run")
+    expect printed("--from run --text -o run") == ""
+    expect read_file("run") == made.replace(", seed 1", "")
+    expect printed("--from run") == svg
+  })
+}
+
+test "options that don't go with --from or --check are refused" with scenarios {
+  arguments = each(
+    "--from one -g easy",
+    "--from one --count 4 --text",
+    "--from one --width 3",
+    "--from one --height 1",
+    "--from one --check -s 0",
+    "--check",
+    "--from one --check --text",
+    "--from one --check -o new",
+  )
+  with_tool(() => {
+    write_file("one", "3 . .\n")
     outcome = run_command(arguments)
     expect outcome.exit_code == 2 and outcome.stdout == ""
   })
