@@ -11,10 +11,16 @@ const small_area = 25
 // The solutions that were found, which are at most two, and whether there are no others.
 pub data Findings { solutions: List<List<Int>>, is_complete: Bool }
 
-type Search { clues: Board, work_limit: Int, work: Int = 0, found: List<List<Int>> = [] }
+type Search {
+  clues: Board,
+  work_limit: Int,
+  trouble: List<Int>,  // How often each square has been at a dead end, or beside one.
+  work: Int = 0,
+  found: List<List<Int>> = [],
+}
 
 pub fn run(clues: Board, work_limit: Int = max_work) -> Findings {
-  var search = Search { clues, work_limit }
+  var search = Search { clues, work_limit, trouble: List.filled(clues.cells.size, 0) }
   is_complete = search.explore(Sketch.of(clues), clues.grid.squares())
   Findings { solutions: search.found, is_complete }
 }
@@ -44,14 +50,18 @@ fn Search.is_spent(self) -> Bool { @work > @work_limit and @clues.grid.area() > 
 // Follows what's forced, from some squares on. Returns false if one runs out of choices.
 fn Search.settle(edit self, edit sketch: Sketch, take waiting: List<Int>) -> Bool {
   while not @is_spent() and waiting.pop() is some(square) {
-    @work += cost_of_looking(sketch.cells[square] else 1)
+    @work += cost_of_looking(sketch, square)
     for guess in sketch.overflows(square) {
       sketch.bar(guess)
       for near in @around(guess.square) { waiting.push_unique(near) }
     }
 
     guesses = sketch.choices(square) else continue
-    if guesses.is_empty() { return false }
+    if guesses.is_empty() {
+      for near in @around(square) { @trouble[near] += 1 }
+      return false
+    }
+
     if guesses is [forced] {
       sketch.write(forced)
       for near in @around(forced.square) + [square] { waiting.push_unique(near) }
@@ -61,21 +71,37 @@ fn Search.settle(edit self, edit sketch: Sketch, take waiting: List<Int>) -> Boo
   true
 }
 
-fn cost_of_looking(number: Int) -> Int { 10 + number * number }
+fn cost_of_looking(sketch: Sketch, square: Int) -> Int {
+  number = sketch.cells[square] else 0
+  20 + number * number + number.pow(3) / 20
+}
 
 fn Search.around(self, square: Int) -> List<Int> { @clues.grid.neighbors[square] + [square] }
 
-// Grows a pond if one can grow, and otherwise starts a hidden lake, as small as it may be. Returns
-// none if the sketch is full. A poor guess only costs time.
+// Grows a pond or fills a small pocket, wherever there has been the most trouble, so that a dead
+// end isn't found again under each guess about some other place. Failing that, it starts a hidden
+// lake, as small as it may be. Returns none if the sketch is full. A poor guess only costs time.
 fn Search.pick(edit self, sketch: Sketch) -> Guess? {
   @work += sketch.cells.size
+  var best: Guess? = none, most_trouble = -1
   for square, cell in sketch.cells {
-    number = cell else continue
-    for next in sketch.grid.neighbors[square] {
-      guess = Guess { square: next, number }
-      if sketch.is_blank(next) and sketch.allows(guess) { return guess }
+    if cell is some(number) {
+      for next in sketch.grid.neighbors[square] {
+        guess = Guess { square: next, number }
+        trouble = @trouble[square] + @trouble[next]
+        if trouble > most_trouble and sketch.is_blank(next) and sketch.allows(guess) {
+          (best, most_trouble) = (guess, trouble)
+        }
+      }
+    } else if @trouble[square] > max(most_trouble, 0) {
+      @work += cost_of_looking(sketch, square)
+      if sketch.choices(square) is some([guess, ..]) {
+        (best, most_trouble) = (guess, @trouble[square])
+      }
     }
   }
+
+  if best is not none { return best }
 
   var guess = Guess { square: try sketch.cells.find(none), number: 1 }
   while not sketch.allows(guess) { guess.number += 1 }

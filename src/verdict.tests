@@ -26,15 +26,20 @@ test "the verdict is the model's" {
   solutions = model.all_solutions(width, height)
   var rng = random.new(2)
   for _ in 0..300 {
-    clues = List.filled_by(width * height, _ => Digit.of(rng.below(24)))
+    source = solutions[rng.below(solutions.size)]
+    var clues = source.map(number => if rng.chance(0.35) { Digit.of(number) } else { none })
+    if rng.chance(0.3) { clues[rng.below(clues.size)] = Digit(rng.below(9) + 1) }
+
     expected = solutions.filter(numbers => model.keeps(numbers, clues))
-    match Verdict.of(Board(Grid(width, height), clues)) {
-      :fit(puzzle) => expect expected == [puzzle.solution]
-      :no_solution => expect expected.is_empty()
-      :several(first, second) =>
-        expect first < second and expected.has(first) and expected.has(second)
-      :too_hard(solution) => expect expected == [solution]
+    shown: List<List<Int>> = match Verdict.of(Board(Grid(width, height), clues)) {
+      :fit(puzzle) => [puzzle.solution]
+      :no_solution => []
+      :several(first, second) => [first, second]
+      :too_hard(solution) => [solution]
       :undecided => panic("it gave up on a small grid")
     }
+
+    expect shown.size == min(expected.size, 2) and shown.all(numbers => expected.has(numbers))
+    if shown is [first, second] { expect first < second }
   }
 }

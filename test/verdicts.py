@@ -1,0 +1,107 @@
+#!/usr/bin/env python3
+"""Checks the built program's verdicts with read_back.py's search, and that it seldom gives up."""
+import os
+import random
+import re
+import subprocess
+from collections import Counter
+from itertools import islice
+
+from read_back import cells_in, lake_at, run, solutions
+
+rng = random.Random(1)
+
+
+def made(arguments):
+    text = run(f"{arguments} --text").decode()
+    return [cells_in(rows) for rows in re.findall(r"Puzzle \d+, \w+\n([\d. \n]+)", text)]
+
+
+def grid(rows):
+    return cells_in("\n".join(" ".join(row) for row in rows.split()))
+
+
+def scattered(width, height, share, digits):
+    return {
+        (x, y): rng.choice(digits) if rng.random() < share else "."
+        for y in range(height) for x in range(width)
+    }
+
+
+def clues_of(cells):
+    return {square: int(cell) for square, cell in cells.items() if cell != "."}
+
+
+def dropped(cells):
+    return cells | {rng.choice(list(clues_of(cells))): "."}
+
+
+def changed(cells):
+    square = rng.choice(list(clues_of(cells)))
+    return cells | {square: rng.choice("123456789".replace(cells[square], ""))}
+
+
+def solution_in(rows, cells):
+    """Returns a printed solution's numbers, after checking its lakes and stars."""
+    entries, clues = cells_in(rows), clues_of(cells)
+    numbers = {square: int(entry.rstrip("*")) for square, entry in entries.items()}
+    assert numbers.keys() == cells.keys() and clues.items() <= numbers.items()
+    for lake in {lake_at(numbers, square) for square in numbers}:
+        mark = "*" if lake.isdisjoint(clues) else ""
+        assert all(entries[square] == f"{len(lake)}{mark}" for square in lake)
+    return numbers
+
+
+def judged(puzzles):
+    """Returns each puzzle's verdict, and the solutions that come with it."""
+    text = "".join(
+        "Puzzle" + "".join(("\n" if x == 0 else " ") + cell for (x, _), cell in cells.items()) + "\n"
+        for cells in puzzles
+    )
+    command = [os.environ["PROGRAM"], "--check", "--from", "-"]
+    outcome = subprocess.run(command, input=text, capture_output=True, text=True, timeout=120)
+    reports = re.findall(r"-:\d+: (.*)\n([^-]*)", outcome.stdout)
+    assert outcome.returncode == (not all(verdict.endswith("hidden") for verdict, _ in reports))
+
+    verdicts = []
+    for cells, (verdict, rest) in zip(puzzles, reports, strict=True):
+        shown = [solution_in(rows, cells) for rows in rest.split("or\n") if rows]
+        assert len(shown) == {"more than one solution": 2, "too hard": 1}.get(verdict, 0)
+        assert len(shown) < 2 or list(shown[0].values()) < list(shown[1].values())
+        verdicts.append((verdict, shown))
+    return verdicts
+
+
+def check_by_search(puzzles):
+    seen = Counter()
+    for cells, (verdict, shown) in zip(puzzles, judged(puzzles)):
+        seen[re.sub(r", .*", "", verdict)] += 1
+        if len(shown) == 2:
+            continue
+        found = list(islice(solutions(set(cells), clues_of(cells)), 2))
+        assert verdict != "undecided" and len(found) == (verdict != "no solution"), cells
+        assert shown in ([], found)
+    print(seen)
+    assert len(seen) == 6, "some verdict never came up"
+
+
+small = made("--seed 1 --count 40 --width 5")
+check_by_search([spoil(cells) for cells in small for spoil in [dropped, changed] * 3])
+
+# At most one in twenty is undecided, for each grade's usual size and each kind of slip.
+for grade in ["easy", "medium", "hard"]:
+    usual = made(f"--seed 2 --count 10 --grade {grade}")
+    for spoil in [dropped, changed]:
+        verdicts = [verdict for verdict, _ in judged([spoil(cells) for cells in usual * 10])]
+        assert verdicts.count("undecided") * 20 <= len(verdicts)
+
+# Small grids have no limit on the work. These are the slowest that hill climbing found: their clues
+# need 26 squares or more, which the search only learns by trying.
+slowest = [".8..3 ..... ..6.. ..... ....9", ".7..4 ..... ..9.. ..... ..6..", "....3 6...3 ..... ..9.. ....8"]
+assert judged([grid(rows) for rows in slowest]) == [("no solution", [])] * 3
+
+# The largest grids end in good time, with next to no clues too, and the same way on each run.
+largest = [scattered(30, 30, share, digits) for share in [0, 0.02, 0.1, 0.2] for digits in ["123456789", "6789", "9"]]
+verdicts = judged(largest)
+print(Counter(verdict for verdict, _ in verdicts))
+assert verdicts[0][0] == "more than one solution" and verdicts == judged(largest)
