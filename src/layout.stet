@@ -27,8 +27,15 @@ const layouts = [(1, 1), (1, 2), (2, 1), (2, 2), (2, 3), (3, 4)].map(((columns, 
 // One page of a section. It holds `count` of the grids, starting at `first`.
 pub data PagePlan { first: Int, count: Int, layout: Layout }
 
-// Plans pages for grids of these widths and heights, all with the layout that the largest needs.
-pub fn alike(sizes: [(Side, Side)], min_square: Int) -> List<PagePlan> {
+// Plans pages for grids of these widths and heights. They all have one layout, unless that would
+// take more of them.
+pub fn plan_pages(sizes: [(Side, Side)], min_square: Int) -> List<PagePlan> {
+  (even, tight) = (alike(sizes, min_square), packed(sizes, min_square))
+  if tight.size < even.size { tight } else { even }
+}
+
+// Gives every page the layout that the largest grids need.
+fn alike(sizes: [(Side, Side)], min_square: Int) -> List<PagePlan> {
   width = sizes.map(size => size.0).max() else return []
   height = sizes.map(size => size.1).max() else return []
   layout = choose(sizes.size, width, height, min_square)
@@ -41,7 +48,7 @@ pub fn alike(sizes: [(Side, Side)], min_square: Int) -> List<PagePlan> {
 }
 
 // Plans the fewest pages that keep the grids in order, by giving each page a layout of its own.
-pub fn packed(sizes: [(Side, Side)], min_square: Int) -> List<PagePlan> {
+fn packed(sizes: [(Side, Side)], min_square: Int) -> List<PagePlan> {
   var plans = List<PagePlan>(), first = 0
   while first < sizes.size {
     var count = 1

@@ -46,3 +46,19 @@ test "each grid has one place, in order, with squares that are large enough" (
     expect next == sizes.size
   }
 }
+
+// A seed's booklet has to come out as it always has. It only mixes sizes in its keys.
+test "the sizes that the options can ask for keep one layout for each section" (
+  width: Side,
+  height: Side,
+) {
+  count = each(1, 4, 5, 13)
+  same = List.filled(count, (width, height))
+  expect [40, 90].all(least => plan_pages(same, least) == alike(same, least))
+
+  widths: List<Side> = [7, 9, 11]
+  for keys in [widths.map(side => (side, side)), widths.map(side => (side, height))] {
+    sizes = keys.flat_map(size => List.filled(count, size))
+    expect plan_pages(sizes, 40) == alike(sizes, 40)
+  }
+}

@@ -41,21 +41,17 @@ pub fn render(book: Booklet) -> Text {
   var pages: List<Html> = [cover.page(book)]
   for group in entries.chunks_by(entry => entry.puzzle.grade) {
     grade = group[0].puzzle.grade
-    pages += section(heading(grade), advice(grade), group, :clues, book.seed is none)
+    pages += section(heading(grade), advice(grade), group, :clues)
   }
 
-  pages += section("Keys", key_advice, entries, :key, book.seed is none)
+  pages += section("Keys", key_advice, entries, :key)
   bind(pages, book.label())
 }
 
-// Returns as many pages as the entries need. They all have one layout, unless `may_vary` and that
-// takes more pages. A seed's booklet mustn't vary, since it has to come out as it always has.
-fn section(name: Str, note: Str, entries: [Entry], view: View, may_vary: Bool) -> List<Html> {
+// Returns as many pages as the entries need.
+fn section(name: Str, note: Str, entries: [Entry], view: View) -> List<Html> {
   sizes = entries.map(entry => (entry.puzzle.clues.grid.width, entry.puzzle.clues.grid.height))
-  alike = layout.alike(sizes, view.min_square)
-  packed = layout.packed(sizes, view.min_square)
-  plans = if may_vary and packed.size < alike.size { packed } else { alike }
-  plans.map(plan => {
+  layout.plan_pages(sizes, view.min_square).map(plan => {
     var page: Html = """
       <text x='{body.x}' y='220' font-size='90' font-family='Georgia, serif'>{name}</text>
       <text x='{body.x}' y='295' font-size='38'>{note}</text>

@@ -41,9 +41,3 @@ test "a 30x30 among twelve 7x7s adds at most four pages, wherever it comes" {
     expect page_count(Booklet.of(small[..at] + [large] + small[at..])) <= 8
   }
 }
-
-test "a seed's booklet keeps one layout for each section" {
-  puzzles = List.filled(3, full_puzzle(7)) + [full_puzzle(30)]
-  expect page_count(Booklet { seed: 1, puzzles }) == 9
-  expect page_count(Booklet.of(puzzles)) == 5
-}
