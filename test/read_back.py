@@ -85,13 +85,13 @@ def check_key(clues, key, width, height):
     """Returns the squares of the hidden lakes, and the sides that are shores."""
     numbers = numbers_in(key)
     assert set(numbers) == {(x, y) for x in range(width) for y in range(height)}
-    assert clues.items() < numbers.items()
+    assert clues.items() <= numbers.items()
 
     lakes = {lake_at(numbers, square) for square in numbers}
     assert all(numbers[square] == len(lake) for lake in lakes for square in lake)
 
     hidden = {square for lake in lakes if lake.isdisjoint(clues) for square in lake}
-    assert hidden and hidden == {square for square, _ in strokes(key, f"@fill='{GOLD}'")}
+    assert hidden == {square for square, _ in strokes(key, f"@fill='{GOLD}'")}
 
     shores = {
         ((x, y), way)
@@ -135,9 +135,10 @@ def check_what_shows(paper, picture, clues, numbers, gold, shores):
             assert contrast(line.color, "white") >= (4.5 if is_heavy else 2)
 
 
-def check_puzzle(paper, puzzle, key, width, height, search):
+def check_puzzle(paper, puzzle, key, width, height, search, is_made=True):
     clues, answer = numbers_in(puzzle), numbers_in(key)
     hidden, shores = check_key(clues, key, width, height)
+    assert hidden or not is_made
     assert puzzle.get("viewBox") == key.get("viewBox") == f"0 0 {width * UNIT} {height * UNIT}"
     check_what_shows(paper, puzzle, clues, clues, gold=set(), shores=None)
     check_what_shows(paper, key, clues, answer, hidden, shores)
@@ -145,7 +146,7 @@ def check_puzzle(paper, puzzle, key, width, height, search):
         assert list(islice(solutions(set(answer), clues), 2)) == [answer]
 
 
-def check_pages(paper, root, seed):
+def check_pages(paper, root, footer):
     """Each page fills the A4 sheet that it's printed on, and nothing on it is on top of anything else."""
     pages = root.findall(SVG + "svg")
     first, last = paper.sheet(0), paper.sheet(len(pages) - 1)
@@ -158,7 +159,7 @@ def check_pages(paper, root, seed):
         own = set(page.iter())
         ground, *marks = (mark for mark in paper.marks if mark.owner in own)
         assert (ground.box, ground.color) == (sheet, "white")
-        assert [mark.text for mark in marks[-2:]] == [f"{TITLE}, seed {seed}", str(index + 1)]
+        assert [mark.text for mark in marks[-2:]] == [footer, str(index + 1)]
 
         boxes = {}
         for mark in marks:
@@ -174,12 +175,13 @@ def check_booklet(arguments, sizes, search=False):
     svg = run(arguments)
     root = ElementTree.fromstring(svg)
     paper = Paper(root)
-    check_pages(paper, root, re.search(r"--seed (\S+)", arguments)[1])
+    seed = re.search(r"--seed (\S+)", arguments)
+    check_pages(paper, root, f"{TITLE}, seed {seed[1]}" if seed else TITLE)
 
     puzzles, keys = figures(root, "Puzzle"), figures(root, "Key")
     assert len(puzzles) == len(keys) == len(sizes)
     for puzzle, key, size in zip(puzzles, keys, sizes):
-        check_puzzle(paper, puzzle, key, *size, search)
+        check_puzzle(paper, puzzle, key, *size, search, is_made=bool(seed))
 
     _map, example, example_key = root.find(SVG + "svg").findall(SVG + "svg")
     check_puzzle(paper, example, example_key, 4, 4, search=True)
