@@ -22,6 +22,11 @@ pub type Puzzle {
 // Solves some clues, and gives them the easiest grade whose reasoning is enough. Returns none if no
 // grade's is.
 pub fn Puzzle.of(clues: Board) -> Puzzle? {
+  claim if result is some(puzzle) { puzzle.clues == clues }
+  claim every numbers: List<Int> {
+    if result is none and clues.is_solved_by(numbers) { solver.solve(clues, :hard).cells.has(none) }
+  }
+
   for grade in Grade.all {
     if solution_by(clues, grade) is some(solution) { return Puzzle { clues, solution, grade } }
   }

@@ -18,8 +18,18 @@ type Search {
   work: Int = 0,
   found: List<List<Int>> = [],
 }
+  claim every numbers in @found { @clues.is_solved_by(numbers) }
+  claim @found.size < 2 or @found[0] != @found[1]
 
 pub fn run(clues: Board, work_limit: Int = max_work) -> Findings {
+  claim every numbers in result.solutions { clues.is_solved_by(numbers) }
+  claim result.solutions.size < 2 or result.solutions[0] != result.solutions[1]
+  claim every numbers: List<Int> {
+    if result.is_complete and clues.is_solved_by(numbers) { result.solutions.has(numbers) }
+  }
+
+  claim result.is_complete or result.solutions.size > 1 or clues.grid.area() > 25
+
   var search = Search { clues, work_limit, trouble: List.filled(clues.cells.size, 0) }
   is_complete = search.explore(Sketch.of(clues), clues.grid.squares())
   Findings { solutions: search.found, is_complete }
@@ -28,12 +38,30 @@ pub fn run(clues: Board, work_limit: Int = max_work) -> Findings {
 // Records a sketch's solutions, and returns false if it stops early. `changed` says where to look
 // first. A guess is either in a solution or not, so it's tried, and then barred.
 fn Search.explore(edit self, take sketch: Sketch, take changed: List<Int>) -> Bool {
+  claim @clues == old @clues
+  claim every numbers in old @found { @found.has(numbers) }
+  claim every numbers: List<Int> {
+    if result and @clues.is_solved_by(numbers) and (old sketch).is_solved_by(numbers) {
+      @found.has(numbers)
+    }
+  }
+
+  claim result or @found.size > 1 or @clues.grid.area() > small_area
+
   loop {
+    invariant @clues == old @clues
+    invariant every numbers in old @found { @found.has(numbers) }
+    invariant every numbers: List<Int> {
+      if @clues.is_solved_by(numbers) and (old sketch).is_solved_by(numbers) {
+        @found.has(numbers) or sketch.is_solved_by(numbers)
+      }
+    }
+
     if @found.size > 1 or @is_spent() { return false }
     if not @settle(edit sketch, changed) { return true }
 
     guess = @pick(sketch) else {
-      @record(sketch.cells.filter_map(cell => cell))
+      @record(sketch.numbers())
       return true
     }
 
@@ -49,6 +77,11 @@ fn Search.is_spent(self) -> Bool { @work > @work_limit and @clues.grid.area() > 
 
 // Follows what's forced, from some squares on. Returns false if one runs out of choices.
 fn Search.settle(edit self, edit sketch: Sketch, take waiting: List<Int>) -> Bool {
+  claim @clues == old @clues and @found == old @found
+  claim every numbers: List<Int> {
+    if (old sketch).is_solved_by(numbers) { result and sketch.is_solved_by(numbers) }
+  }
+
   while not @is_spent() and waiting.pop() is some(square) {
     @work += cost_of_looking(sketch, square)
     for guess in sketch.overflows(square) {
@@ -82,6 +115,9 @@ fn Search.around(self, square: Int) -> List<Int> { @clues.grid.neighbors[square]
 // end isn't found again under each guess about some other place. Failing that, it starts a hidden
 // lake, as small as it may be. Returns none if the sketch is full. A poor guess only costs time.
 fn Search.pick(edit self, sketch: Sketch) -> Guess? {
+  claim @clues == old @clues and @found == old @found
+  claim if result is none { not sketch.cells.has(none) }
+
   @work += sketch.cells.size
   var best: Guess? = none, most_trouble = -1
   for square, cell in sketch.cells {

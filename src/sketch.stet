@@ -1,6 +1,7 @@
 // A board as the search sees it. It can hold a number of any size, and note where one can't go.
 import ./board { Board }
 import ./grid { Grid }
+import ./lemmas
 import ./rules { is_solution, max_digit }
 
 pub type Sketch {
@@ -31,6 +32,15 @@ pub fn Sketch.of(board: Board) -> Sketch {
     cells: board.cells.map(cell => cell.map(digit => Int(digit))),
     barred: List.filled(board.cells.size, []),
   }
+}
+
+// Returns what's written on a sketch that's full.
+pub fn Sketch.numbers(self) -> List<Int> {
+  claim every numbers: List<Int> {
+    if @is_solved_by(numbers) { numbers == result }
+  }
+
+  @cells.map(cell => cell else panic("the sketch is full"))
 }
 
 pub fn Sketch.is_blank(self, square: Int) -> Bool { @cells[square] is none }
@@ -94,8 +104,7 @@ spec fn Sketch.is_exhaustive(self, guesses: [Guess]) -> Bool {
   }
 }
 
-// A blank square's lake is inside its pocket, or comes in from the pocket's shore. A large pocket
-// allows too many numbers to be worth listing, until as many have been barred.
+// A large pocket allows too many numbers to be worth listing, until as many have been barred.
 fn Sketch.pocket_fillings(self, square: Int) -> List<Guess>? {
   claim if result is some(guesses) { @is_exhaustive(guesses) }
 
@@ -103,14 +112,41 @@ fn Sketch.pocket_fillings(self, square: Int) -> List<Guess>? {
   pocket = @grid.flood(square, max_area + 1, other => @is_blank(other))
   if pocket.size > max_area { return none }
 
+  @areas_for(square, pocket)
+    .map(number => Guess { square, number })
+    .filter(guess => @allows(guess) and @room(guess) is not none)
+}
+
+// A blank square's lake is inside its pocket, or comes in from the pocket's shore.
+fn Sketch.areas_for(self, square: Int, pocket: [Int]) -> List<Int> {
+  proved require pocket.has(square) and every a in pocket {
+    @grid.has(a) and every b in @grid.neighbors[a] { pocket.has(b) or not @is_blank(b) }
+  }
+
+  claim every numbers: List<Int> {
+    if @is_solved_by(numbers) { result.has(numbers[square]) }
+  }
+
   var areas = List.filled_by(pocket.size, at => at + 1)
-  for other in @grid.shore(pocket) {
+  shore = @grid.shore(pocket)
+  for at, other in shore {
+    invariant every area in 1..=pocket.size { areas.has(area) }
+    invariant every seen in shore[..at] {
+      if @cells[seen] is some(number) { areas.has(number) }
+    }
+
     if @cells[other] is some(number) { areas.push_unique(number) }
   }
 
+  prove every numbers: List<Int> {
+    if @is_solved_by(numbers) { areas.has(numbers[square]) }
+  } by {
+    prove any lake: List<Int> { rules.is_lake(@grid, numbers, square, lake) }
+    prove numbers[square] >= 1
+    if numbers[square] > pocket.size { lemmas.lake_spills_out(@grid, numbers, square, pocket) }
+  }
+
   areas
-    .map(number => Guess { square, number })
-    .filter(guess => @allows(guess) and @room(guess) is not none)
 }
 
 // As for a Board, this is what's known of a guess's lake, up to one square too many.
@@ -119,7 +155,14 @@ fn Sketch.pond(self, guess: Guess) -> List<Int> {
     if @is_solved_by(numbers) and guess.is_in(numbers) { result.size <= guess.number }
   }
 
-  @grid.flood(guess.square, guess.number + 1, square => @cells[square] == guess.number)
+  pond = @grid.flood(guess.square, guess.number + 1, square => @cells[square] == guess.number)
+  prove every numbers: List<Int> {
+    if @is_solved_by(numbers) and guess.is_in(numbers) { pond.size <= guess.number }
+  } by {
+    lemmas.pond_is_within_lake(@grid, numbers, guess.square, pond)
+  }
+
+  pond
 }
 
 // Returns squares that a guess's lake could spread over without using `dam`, or none if there are
@@ -135,5 +178,15 @@ fn Sketch.room(self, guess: Guess, dam: Int? = none) -> List<Int>? {
     square != dam and @allows(Guess { ..guess, square })
   })
 
-  if room.size >= guess.number { room } else { none }
+  if room.size >= guess.number { return room }
+
+  prove every numbers: List<Int> {
+    if @is_solved_by(numbers) and guess.is_in(numbers) {
+      dam is some(square) and Guess { ..guess, square }.is_in(numbers)
+    }
+  } by {
+    lemmas.lake_spills_out(@grid, numbers, guess.square, room)
+  }
+
+  none
 }

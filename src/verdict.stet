@@ -2,6 +2,7 @@
 import ./board { Board }
 import ./puzzle { Puzzle }
 import ./search
+import ./solver
 
 pub type Verdict =
   | fit(Puzzle)
@@ -16,7 +17,7 @@ spec fn Verdict.is_true_of(self, clues: Board) -> Bool {
     :fit(puzzle) => puzzle.clues == clues  // A Puzzle's own claims say the rest.
     :no_solution => every numbers: List<Int> { not clues.is_solved_by(numbers) }
     :several(first, second) =>
-      clues.is_solved_by(first) and clues.is_solved_by(second) and first != second
+      clues.is_solved_by(first) and clues.is_solved_by(second) and first < second
     :too_hard(solution) => clues.is_solved_by(solution) and every other: List<Int> {
       if clues.is_solved_by(other) { other == solution }
     }
@@ -26,6 +27,7 @@ spec fn Verdict.is_true_of(self, clues: Board) -> Bool {
 
 pub fn Verdict.of(clues: Board) -> Verdict {
   claim result.is_true_of(clues)
+  claim if result is :too_hard(_) { solver.solve(clues, :hard).cells.has(none) }
 
   // Clues that a grade finishes are fit, however long a search of them would take.
   if Puzzle.of(clues) is some(puzzle) { return :fit(puzzle) }
