@@ -49,8 +49,6 @@ fn Search.explore(edit self, take sketch: Sketch, take changed: List<Int>) -> Bo
   claim result or @found.size > 1 or @clues.grid.area() > small_area
 
   loop {
-    invariant @clues == old @clues
-    invariant every numbers in old @found { @found.has(numbers) }
     invariant every numbers: List<Int> {
       if @clues.is_solved_by(numbers) and (old sketch).is_solved_by(numbers) {
         @found.has(numbers) or sketch.is_solved_by(numbers)

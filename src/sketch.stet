@@ -130,7 +130,6 @@ fn Sketch.areas_for(self, square: Int, pocket: [Int]) -> List<Int> {
   var areas = List.filled_by(pocket.size, at => at + 1)
   shore = @grid.shore(pocket)
   for at, other in shore {
-    invariant every area in 1..=pocket.size { areas.has(area) }
     invariant every seen in shore[..at] {
       if @cells[seen] is some(number) { areas.has(number) }
     }
@@ -141,8 +140,6 @@ fn Sketch.areas_for(self, square: Int, pocket: [Int]) -> List<Int> {
   prove every numbers: List<Int> {
     if @is_solved_by(numbers) { areas.has(numbers[square]) }
   } by {
-    prove any lake: List<Int> { rules.is_lake(@grid, numbers, square, lake) }
-    prove numbers[square] >= 1
     if numbers[square] > pocket.size { lemmas.lake_spills_out(@grid, numbers, square, pocket) }
   }
 
