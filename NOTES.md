@@ -17,6 +17,7 @@ None.
 ## Other rules
 - A made puzzle's lakes have 1 to 9 squares, so that every number is one digit. Readers aren't told that and don't need it.
 - Every made puzzle hides at least one lake, and at most one for each 20 squares, rounded up, even on a tiny grid. Larger ones are preferred, and an easy puzzle's have one or two squares. Every other lake keeps a clue. A brought puzzle may hide any number, or none.
+- `--count` has no upper limit. A 7×7 puzzle takes about 25 KB of memory.
 - Puzzles are made independently, so on a small grid one may come up twice.
 - The forced moves that follow a hard puzzle's supposition need only easy or medium reasoning, and never a second supposition.
 - A puzzle's page doesn't say how many lakes are hidden.

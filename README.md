@@ -6,6 +6,8 @@ Makes a booklet of graded region puzzles (Fillomino). Each number gives the area
     tmp/main --out lakes.svg                          # four puzzles of each grade, in a few seconds
     tmp/main --grade hard --count 2 --width 14 --height 9 --seed 7 > hard.svg
     tmp/main --text --grade easy --count 1            # for a terminal, with a * on hidden lakes
+    tmp/main --check --from run.txt --from mine.txt   # a verdict on each puzzle that you bring
+    tmp/main --from run.txt --from mine.txt -o best.svg
 
 The booklet is one SVG with a cover, the puzzles and the keys. Open it in a browser, and print it on A4 (tried in Chromium). Each page shows the seed, which with the same options makes the same booklet. A side can be up to 30 squares, and a hard 30×30 takes about 15 seconds.
 
@@ -17,21 +19,43 @@ The booklet is one SVG with a cover, the puzzles and the keys. Open it in a brow
 
 It exits with 1 if the grid is too small for the grade or the file can't be saved, with 2 for a wrong option, and with 102 if `--count` is so large that memory runs out.
 
+## Puzzles that you bring
+
+`--from FILE` reads puzzles as `--text` writes them, and `-` is standard input. A square is `.` or a digit from 1 to 9, set apart by spaces or tabs. A blank line ends a grid, and so does a heading, which starts with `Lakes`, `Puzzle` or `Key`. A grid directly under `Key` is skipped, and grades and keys are worked out afresh.
+
+`--check` prints `FILE:LINE: VERDICT` for each puzzle:
+
+| Verdict | What it means |
+|-|-|
+| `medium, 2 hidden` | It's fit. This is the easiest grade that finishes it, and its number of hidden lakes. |
+| `no solution` | There's none, even with clueless lakes of any size. |
+| `more than one solution` | Two of them follow, with `or` between. A clue is needed where they differ. |
+| `too hard` | It has one solution, which follows, but the hard grade's reasoning doesn't finish it. |
+| `undecided` | No grade finishes it, and the search gave up. |
+
+**The search gives up after 30 million units of work,** which take about a second. Looking at a square costs 20 + n² + n³/20 units, where n is its number or 0, and a guess costs one for each square of the grid. There's no limit for 25 squares or fewer, where the slowest search that has been found took under a second. The grades are tried first, which has taken up to two seconds more on a 30×30.
+
+Without `--check`, the puzzles become a booklet with no seed, easiest grade first and otherwise in the order read. Sizes may be mixed. If any puzzle is unfit, there's no booklet, and the verdicts on those go to standard error.
+
+Either way it exits with 1 if a puzzle is unfit, and with 2 if a file can't be read, has a bad row or has no puzzle. `--from` doesn't go with `--grade`, `--count`, `--width`, `--height` or `--seed`, nor `--check` with `--text` or `--out`.
+
 ## How sure it is
 
 The proofs rest on the rules as src/rules.stet words them. They say what holds when a call returns, and not that it does return.
 
 **Proved:**
 - No puzzle has a second solution, even with extra lakes of any size that contain no clue. Each step of the solver keeps every solution, and a `Puzzle` (src/puzzle.stet) is only made from clues that it has finished.
+- A verdict is true of the clues that were read, allowing for clueless lakes of any size: `no solution` means that there's none, and `too hard` that there's exactly one and the hard solver gets stuck. A grid of 25 squares or fewer is never `undecided`. Reading the clues and wording the verdict are only tested.
 - Two squares are neighbors just when they share a side.
 - The lakes that a key is told to highlight are just those that have no clue. Drawing them is only tested.
 - The solver finishes a puzzle at its grade, and gets stuck at each easier one. It writes at most eight moves after a supposition. That its reasoning is that of the table above is only tested.
-- A booklet has one puzzle for each that was planned, with that plan's grade and size. Turning the options into plans is only tested.
+- A seed's booklet has one puzzle for each that was planned, with that plan's grade and size. Turning the options into plans is only tested.
+- A booklet of brought puzzles has just the fit ones that it's handed, easiest first. That it's handed them all, that their order is otherwise kept, and that an unfit one stops it are only tested.
 - The places for the puzzles and keys are at least 15 mm from a page's edges and apart, with room for their captions. That each is drawn in a place of its own is only tested, and so is the cover's layout.
 
 **Checked on every run.** The program throws away what fails one of these checks, and is proved to let none of it through:
-- A solution keeps the clues, every square is in a lake whose area equals its number, and equal lakes never share a side.
-- A puzzle has the grade that was asked for, and a hidden lake.
+- A solution keeps the clues, every square is in a lake whose area equals its number, and equal lakes never share a side. That goes for those in a verdict too, and its two solutions differ.
+- A made puzzle has the grade that was asked for, and a hidden lake.
 - The lakes that the cover draws, in its map and its example, aren't the solution of one of the puzzles.
 
 **Only tested:**
@@ -39,6 +63,8 @@ The proofs rest on the rules as src/rules.stet words them. They say what holds w
 - That the grades are those of the table. src/reader.tests is a model of someone who reasons by it. The easy and medium solvers have to fill in just what the model does, and it checks each forced move of a hard puzzle's suppositions.
 - That the maker finds a puzzle at all, and keeps to the limits in NOTES.md on the number and size of hidden lakes.
 - That a seed repeats, also on one core, and that a booklet's puzzles are independent of each other.
-- The options, the plain text and saving.
-- That the pages show the right clues, numbers, shores and gold lakes, and that nothing is covered, cut off or too small. test/read_back.py reads them out of the SVG, and solves the smaller puzzles with a search of its own. test/largest.py reads back 30×30 grids. They use no browser: test/paper.py works out what ends up on top, and estimates how wide a line of text is.
+- The options, the plain text and saving, and that a booklet's text reads back as the same puzzles, grades and keys.
+- That the search ends in good time, and seldom gives up. test/verdicts.py drops or changes a clue in made puzzles of the usual sizes, and allows one in twenty to be undecided. In a trial of 2,400, none was. It also checks verdicts on 5×5 grids with a search of its own.
+- That mixed sizes share pages well, so that a 30×30 among twelve 7×7s adds at most four.
+- That the pages show the right clues, numbers, shores and gold lakes, and that nothing is covered, cut off or too small. test/read_back.py reads them out of the SVG, and solves the smaller puzzles with a search of its own. test/largest.py reads back 30×30 grids, and test/brought.py mixed sizes. They use no browser: test/paper.py works out what ends up on top, and estimates how wide a line of text is.
 - That each page is printed in place on a sheet of its own. test/printed.py prints 151 pages in Chromium, and is skipped if that isn't installed. No other browser has been tried, and no real printer.
