@@ -56,4 +56,15 @@ fn solution_by(clues: Board, grade: Grade) -> List<Int>? {
   if rules.follows_rules(clues.grid, numbers) { numbers } else { none }
 }
 
-pub fn Puzzle.hidden_lakes(self) -> List<List<Int>> { @clues.hidden_lakes(@solution) }
+pub fn Puzzle.hidden_lakes(self) -> List<List<Int>> {
+  claim every lake in result { @clues.is_hidden_lake(@solution, lake) }
+  claim every lake: List<Int> {
+    if @clues.is_hidden_lake(@solution, lake) {
+      every square in lake {
+        any listed in result { listed.has(square) }
+      }
+    }
+  }
+
+  @clues.hidden_lakes(@solution)
+}
