@@ -1,7 +1,7 @@
 # Notes
 
 ## Open questions about the spec
-None.
+- Should a title that looks like a row of squares, such as `7` or `1 2 3`, be allowed with `--from` and `--text`? Its booklet can't be told from one whose title line was replaced by a one-row puzzle. For now it's allowed, and rule 9 decides that the line is a title.
 
 ## Rules that must always hold
 1. Every square belongs to a lake whose area equals its number.
@@ -12,7 +12,9 @@ None.
 6. The same seed and options make the same booklet, and so do the same brought puzzles.
 7. A verdict is never false, allowing for clueless lakes of any size.
 8. Whatever a file says, a booklet has only puzzles that keep rules 1 to 5.
-9. A booklet's text, read back, gives the same puzzles, grades and keys.
+9. A booklet's text, read back, gives the same puzzles, grades and keys, whatever its title.
+10. A title never changes which puzzles a booklet has, or their order, grades or keys.
+11. Whatever the title, the SVG opens in a browser, and shows it as words and never as markup.
 
 ## Other rules
 - A made puzzle's lakes have 1 to 9 squares, so that every number is one digit. Readers aren't told that and don't need it.
@@ -34,3 +36,9 @@ None.
 - Standard input can be read once, so a second `--from -` has no puzzle.
 - When unfit puzzles stop a booklet, their verdicts on standard error are just as `--check` prints them, with their solutions.
 - Brought puzzles of mixed sizes stay in their order, on as few pages as that allows.
+- A file's first line is a title, whatever it says, if a blank line and a `Puzzle 1,` heading follow it and the file has a `Key 1` line. A title that's read isn't kept for the new booklet.
+- Only plain spaces (U+0020) are dropped from a title's ends, so a tab there is refused. The control characters are Unicode's (Cc), and its line and paragraph separators. Joiners and direction marks are allowed.
+- `--title` takes the next argument, even one that starts with a dash.
+- Spaces in a row are kept on the cover and in the footers, though a browser's tab shows them as one. U+FFFE and U+FFFF, which XML forbids, become U+FFFD in the SVG.
+- The browser chooses the font, so a title fits if it would in the widest likely one, DejaVu Serif. That's about 23 ordinary letters. Emoji, and scripts other than Latin, Greek, Cyrillic and the East Asian ones, are allowed 1.3 times the type's size for each character. The few signs that are wider still, such as `⸻`, can run into the margin.
+- A footer that might reach the page number gets smaller type too.
