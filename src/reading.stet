@@ -24,15 +24,27 @@ pub fn puzzles(text: [u8]) -> List<Listing> {
   var listings = List<Listing>(), start = 0
   for run in lines.chunks_by(line => is_row(line)) {
     is_key = start > 0 and lines[start - 1].starts_with("Key")
-    if is_row(run[0]) and not is_key { listings.push(listing(run, start + 1)) }
+    is_title = start == 0 and starts_with_title(lines)
+    if is_row(run[0]) and not is_key and not is_title { listings.push(listing(run, start + 1)) }
     start += run.size
   }
 
   listings
 }
 
+// A title may say anything, even "3 . .", so it's known by the booklet that follows it. In any
+// other file, the first line may be a puzzle, or one with a mistake, and mustn't be skipped.
+fn starts_with_title(lines: [[u8]]) -> Bool {
+  lines is [_, gap, heading, ..]
+    and is_blank(gap)
+    and heading.starts_with("Puzzle 1,")
+    and lines.any(line => line.trim_chars(spaces) == "Key 1")
+}
+
+fn is_blank(line: [u8]) -> Bool { line.trim_chars(spaces).is_empty() }
+
 fn is_row(line: [u8]) -> Bool {
-  not line.trim_chars(spaces).is_empty() and not headings.any(word => line.starts_with(word))
+  not is_blank(line) and not headings.any(word => line.starts_with(word))
 }
 
 fn listing(rows: [[u8]], first_line: Int) -> Listing {

@@ -17,6 +17,24 @@ test "only a grid directly under a Key heading is skipped, and it isn't read" {
   expect puzzles(concat(["Puzzle ", [0xe9], "\n1\nKey\n", [0xff]])) == [at(2, "1")]
 }
 
+test "a booklet's first line is its title, whatever it says" {
+  title = each("Class 4, seed 3", "Key West", "7", "3 . .")
+  text = "{title}\n\nPuzzle 1, easy\n2 .\n\nKey 1\n2 2\n".replace("\n", each("\n", " \r\n"))
+  expect puzzles(text) == [at(4, "2.")]
+}
+
+test "the first line of any other file is still a row" {
+  rest = each(
+    "\nPuzzle 1, easy\n2 .\n",
+    "\nPuzzle 2, easy\n2 .\n\nKey 1\n3 3 3\n",
+    "\nPuzzle 10, easy\n2 .\n\nKey 1\n3 3 3\n",
+    "Puzzle 1, easy\n2 .\n\nKey 1\n2 2\n",
+    ". . .\nPuzzle 1, easy\n2 .\n\nKey 1\n2 2\n",
+  )
+  expect puzzles("3 . .\n{rest}").size == 2
+  expect puzzles("3 x .\n{rest}") fails BadRow { line: 1, mistake: :bad_square }
+}
+
 test "tabs, stray spaces, Windows line ends and a byte order mark are fine" {
   expect puzzles("\u{feff}Puzzle\r\n 1\t \t. \r\n.\t3\r\n\r\n2 .\r\n")
     == [at(2, "1. .3"), at(5, "2.")]
