@@ -1,0 +1,66 @@
+// Fits a line of text into the room that it has. The reader's browser chooses the font, so this
+// allows for the widest of the likely ones.
+import unicode
+
+// In hundredths of the type's size, rounded up. Each is the widest of DejaVu Serif, Liberation
+// Serif (as Times) and Liberation Sans (as Helvetica), with more for J and a few signs in Georgia.
+const widths: List<(Int, Text)> = [
+  (28, "'"),
+  (32, " \u{a0},.ijl·ıіј"),
+  (35, ":;¦ŀł‘’‚"),
+  (38, "-f|ſ"),
+  (41, "!()I[]t¡²³¹ľŧΙιІ"),
+  (48, "\"/\\rªº"),
+  (52, "*J`s¨°´¸΄εЈѕ“”„"),
+  (55, "zζгзьґ"),
+  (58, "?cvxy§¯ĳβξςτвстхэєΊ"),
+  (61, "aekoðĸγδηθνορυχабеоу•"),
+  (64, "0123456789$\{}¢£¤¥«¶»¿øκλЗдклъяђ€"),
+  (67, "LT_bdghnpquµßþđħĿŁŋŦΤμГТинпрцчћџ–"),
+  (70, "FPSZÞΓΖΡαπσЅРЬҐ"),
+  (73, "AEVXYΑΔΕΛΞΣΥΧφЕУХ"),
+  (76, "BKRΒΚАБВ"),
+  (79, "CψЄКСЧЭм"),
+  (82, "DGOQÐØĐĲΘΟΦωДОЪЯы"),
+  (85, "#+<=>U^~¬±×÷ŊΩЛФф"),
+  (88, "HNwĦŉΗΝΠΨЂЋЏИНПЦюњ"),
+  (94, "&æƠỚỜỞỠỢΈΎжшщљ"),
+  (100, "%m¼½¾©®œǣЫ—…"),
+  (103, "@MWÆΜМ"),
+  (115, "ŒΉЉЊЖШЩ"),
+  (120, "Ю"),
+]
+
+// An accented letter may come from another font than the plain one.
+const accent_width = 3
+const east_asian_width = 100
+
+// This is enough for an emoji, which is wider than a W.
+const other_width = 130
+
+// Returns the usual size if the line fits in the room, and otherwise the largest at which it does.
+pub fn size_to_fit(line: Str, room: Size, usual: Size) -> Int {
+  claim result * width(line) <= room * 100
+  claim result == usual or (result < usual and (result + 1) * width(line) > room * 100)
+
+  needed = width(line)
+  if usual * needed <= room * 100 { usual } else { room * 100 / needed }
+}
+
+// In hundredths of the type's size.
+pub fn width(line: Str) -> Int {
+  unicode.nfc(line).char_list().sum(letter => letter_width(letter))
+}
+
+fn letter_width(letter: Char) -> Int {
+  if listed_width(letter) is some(listed) { return listed }
+  if unicode.is_letter(letter) and unicode.char_width(letter) == 2 { return east_asian_width }
+
+  plain = unicode.nfd("{letter}").char_list()[0]
+  if listed_width(plain) is some(listed) { listed + accent_width } else { other_width }
+}
+
+fn listed_width(letter: Char) -> Int? {
+  (listed, _) = try widths.first_where(((_, letters)) => letters.contains("{letter}"))
+  listed
+}
