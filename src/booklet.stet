@@ -5,8 +5,7 @@ import ./grid { Grid, Side }
 import ./maker
 import ./puzzle { Puzzle }
 import ./solver { Grade }
-
-pub const title = "Lakes of the Right Size"
+import ./title { Title, usual_title }
 
 // What one puzzle should be like.
 pub data Plan { grade: Grade, width: Side, height: Side }
@@ -18,7 +17,7 @@ pub spec fn Plan.is_met_by(self, puzzle: Puzzle) -> Bool {
 }
 
 // A booklet of brought puzzles has no seed.
-pub data Booklet { seed: Int?, puzzles: List<Puzzle> }
+pub data Booklet { title: Title = usual_title, seed: Int?, puzzles: List<Puzzle> }
 
 pub fn Booklet.of(puzzles: [Puzzle]) -> Booklet {
   claim result.seed is none and is_permutation(result.puzzles, puzzles)
@@ -30,7 +29,7 @@ pub fn Booklet.of(puzzles: [Puzzle]) -> Booklet {
 }
 
 pub fn Booklet.label(self) -> Text {
-  if @seed is some(seed) { "{title}, seed {seed}" } else { title }
+  if @seed is some(seed) { "{@title}, seed {seed}" } else { @title }
 }
 
 pub data NotFound { plan: Plan }

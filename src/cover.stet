@@ -1,13 +1,15 @@
 // The booklet's first page: a map of lakes, the rules and a worked example.
 import markup
 import random
-import ./booklet { Booklet, title }
+import ./booklet { Booklet }
 import ./divide
 import ./drawing { Frame }
 import ./grid { Grid, Side }
 import ./layout { body, page_width }
+import ./lettering
 import ./maker
 import ./puzzle { Puzzle }
+import ./title { Title }
 
 const instructions: List<Text> = [
   "Write a number in every square, so as to divide the grid into lakes.",
@@ -17,6 +19,7 @@ const instructions: List<Text> = [
   "Every puzzle has exactly one solution.",
 ]
 
+const title_size = 150
 const small_examples = 10
 
 spec fn gives_nothing_away(book: Booklet, numbers: [Int]) -> Bool {
@@ -38,11 +41,17 @@ pub fn page(book: Booklet) -> Html {
   right = Frame { ..left, x: middle + 100 }
   """
     {banner(book)}<g text-anchor='middle' font-size='44'>
-    <text x='{middle}' y='1370' font-size='150' font-family='Georgia, serif'>{title}</text>
+    {title_line(book.title)}
     {lines}<text x='{middle}' y='2660' font-size='38'>An example and its key. No clue gave away the gold lake.</text>
     </g>
     {drawing.clues(sample, left)}{drawing.key(sample, right)}
     """
+}
+
+fn title_line(title: Title) -> Html {
+  size = lettering.size_to_fit(title, body.width, title_size)
+  spacing = lettering.spacing(title)
+  "<text x='{page_width / 2}' y='1370' font-size='{size}' font-family='Georgia, serif' xml:space='{spacing}'>{title}</text>"
 }
 
 // Each seed has a map of its own, so booklets are easy to tell apart.

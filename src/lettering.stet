@@ -38,6 +38,8 @@ const east_asian_width = 100
 // This is enough for an emoji, which is wider than a W.
 const other_width = 130
 
+pub type Spacing = | preserve
+
 // Returns the usual size if the line fits in the room, and otherwise the largest at which it does.
 pub fn size_to_fit(line: Str, room: Size, usual: Size) -> Int {
   claim result * width(line) <= room * 100
@@ -45,6 +47,11 @@ pub fn size_to_fit(line: Str, room: Size, usual: Size) -> Int {
 
   needed = width(line)
   if usual * needed <= room * 100 { usual } else { room * 100 / needed }
+}
+
+// The xml:space that shows a line as typed. Without it, a browser shows several spaces as one.
+pub fn spacing(line: Str) -> Spacing? {
+  if line.contains("  ") { :preserve } else { none }
 }
 
 // In hundredths of the type's size.

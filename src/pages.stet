@@ -1,9 +1,10 @@
 // Sets a booklet as one SVG picture, with A4 pages one below the other.
 import markup
-import ./booklet { Booklet, title }
+import ./booklet { Booklet }
 import ./cover
 import ./drawing { Frame, ink }
 import ./layout { body, page_height, page_width }
+import ./lettering
 import ./puzzle { Puzzle }
 import ./solver { Grade }
 
@@ -11,6 +12,12 @@ import ./solver { Grade }
 // 297 mm would slip a little further off each sheet.
 const sheet_width = 794
 const sheet_height = 1123
+
+const footer = page_height - 110
+const footer_size = 30
+
+// A footer leaves this much for its page's number, which is enough for seven digits and a gap.
+const number_room = 150
 
 // A puzzle's squares have to be large enough to write in, and a key's only to read.
 table View | min_square: Int {
@@ -45,7 +52,7 @@ pub fn render(book: Booklet) -> Text {
   }
 
   pages += section("Keys", key_advice, entries, :key)
-  bind(pages, book.label())
+  bind(pages, book)
 }
 
 // Returns as many pages as the entries need.
@@ -79,27 +86,34 @@ fn figure(entry: Entry, view: View, frame: Frame) -> Html {
 }
 
 // The style makes a browser print one page to a sheet. Html allows none in an SVG, so this is Text.
-fn bind(pages: [Html], label: Str) -> Text {
+fn bind(pages: [Html], book: Booklet) -> Text {
+  tab: Html = "<title>{book.title}</title>"
+  label = footer_label(book.label())
   sheets = List.filled_by(pages.size, at => sheet(pages[at], at, label))
   height = pages.size * sheet_height
   """
     <svg xmlns='http://www.w3.org/2000/svg' width='{sheet_width}' height='{height}'
       viewBox='0 0 {sheet_width} {height}' font-family='Helvetica, Arial, sans-serif' fill='{ink}'>
-    <title>{title}</title>
+    {tab.xml()}
     <style>@page \{ size: {sheet_width}px {sheet_height}px; margin: 0 }</style>
     {Html.join(sheets).xml()}</svg>
 
     """
 }
 
-fn sheet(page: Html, index: Int, label: Str) -> Html {
-  footer = page_height - 110
+fn footer_label(label: Str) -> Html {
+  size = lettering.size_to_fit(label, body.width - number_room, footer_size)
+  spacing = lettering.spacing(label)
+  "<text x='{body.x}' y='{footer}' font-size='{size}' xml:space='{spacing}'>{label}</text>"
+}
+
+fn sheet(page: Html, index: Int, label: Html) -> Html {
   """
     <svg y='{index * sheet_height}' width='{sheet_width}' height='{sheet_height}'
       viewBox='0 0 {page_width} {page_height}' preserveAspectRatio='none'>
     <rect width='{page_width}' height='{page_height}' fill='white'/>
-    {page}<text x='{body.x}' y='{footer}' font-size='30'>{label}</text>
-    <text x='{body.x + body.width}' y='{footer}' font-size='30' text-anchor='end'>{index + 1}</text>
+    {page}{label}
+    <text x='{body.x + body.width}' y='{footer}' font-size='{footer_size}' text-anchor='end'>{index + 1}</text>
     </svg>
 
     """

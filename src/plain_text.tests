@@ -5,6 +5,7 @@ import ./puzzle { Puzzle }
 import ./reading
 import ./samples
 import ./solver { Grade }
+import ./title
 
 test "the puzzles come before the keys, which star the hidden lakes" {
   book = Booklet { seed: 7, puzzles: [samples.puzzle("3....1"), samples.puzzle("1. ..")] }
@@ -36,6 +37,21 @@ test "a booklet's text reads back as the same puzzles, grades and keys" {
 
   text = render(Booklet { seed: each(none, some(-7)), puzzles: made })
   expect reading.puzzles(text).filter_map(listing => Puzzle.of(listing.clues)) == made
+}
+
+fn reads_back(typed: Str, seed: Int?) -> Bool {
+  puzzles = [samples.puzzle("3.."), samples.puzzle("1. ..")]
+  text = render(Booklet { title: title.read(typed), seed, puzzles })
+  reading.puzzles(text).filter_map(listing => Puzzle.of(listing.clues)) == puzzles
+}
+
+test "it reads back under a title that's like a row, a heading or nothing" {
+  typed = each("June", "1", "3 . .", ".", "Key 1", "Puzzle 1, hard", "\u{feff}", "\u{feff}1")
+  expect reads_back(typed, each(none, some(7)))
+}
+
+test "it reads back under any title" (typed: Text, seed: Int?) {
+  expect reads_back(typed, seed) catch title.BadTitle(_) { true }
 }
 
 test "each solution's columns are one wider than its own longest entry" {
