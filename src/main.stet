@@ -9,6 +9,7 @@ import ./pages
 import ./plain_text
 import ./puzzle { Puzzle }
 import ./solver { Grade }
+import ./title { Title, usual_title }
 import ./verdict { Verdict }
 
 // Makes a booklet of lake puzzles (Fillomino), each with exactly one solution, and their keys.
@@ -19,6 +20,7 @@ data Options {
   width: Side?,  // squares across (default 7, 9 or 11, by grade)
   height: Side?,  // squares down (default the same as the width)
   seed: Int?,  // with the same options, makes that booklet again (default a new one)
+  title: cli.AnyText?,  // call the booklet this, in 1 to 40 characters
   text: Bool,  // write plain text, in place of SVG
   from: List<cli.FileOrDash>,  // use this file's puzzles, in --text's form
   check: Bool,  // print a verdict on each of them, in place of a booklet
@@ -31,10 +33,15 @@ data Options {
         and seed is none),
     "--from can't be used with --grade, --count, --width, --height or --seed",
     not check or not from.is_empty(), "--check needs --from",
-    not check or (not text and out is none), "--check can't be used with --text or --out"
+    not check or (not text and out is none), "--check can't be used with --text or --out",
+    not check or title is none, "--check can't be used with --title"
 
 Options is cli.Cli {
-  out as "-o --out FILE", grades as "-g --grade", count as "-n --count", seed as "-s --seed"
+  out as "-o --out FILE",
+  grades as "-g --grade",
+  count as "-n --count",
+  seed as "-s --seed",
+  title as "--title TEXT"
 }
 
 type Count = Int where it >= 1
@@ -55,16 +62,22 @@ fn Options.plans(self) -> List<Plan> {
   })
 }
 
+fn Options.read_title(self) -> Title {
+  typed = @title else return usual_title
+  title.read(system.raw_name_bytes(typed.text()))
+}
+
 fn main() -> u8 {
   options = cli.read<Options>("lakes") catch e { return cli.report(e) }
-  if not options.from.is_empty() { return check_or_set(options) }
+  title = options.read_title() catch e { return cli.report(cli.invalid("lakes", e.message)) }
+  if not options.from.is_empty() { return check_or_set(options, title) }
 
   seed = options.seed else Random.below(1_000_000_000)
   book = booklet.make(options.plans(), seed) catch e { return io.report(1, "lakes: {e}") }
-  publish(book, options)
+  publish(book, title, options)
 }
 
-fn check_or_set(options: Options) -> u8 {
+fn check_or_set(options: Options, title: Title) -> u8 {
   entries = brought.read(options.from) catch e { return io.report(2, "lakes: {e}") }
   verdicts = cores.map(entries, entry => Verdict.of(entry.clues))
   var puzzles = List<Puzzle>(), report = ""
@@ -84,12 +97,14 @@ fn check_or_set(options: Options) -> u8 {
     return if are_all_fit { 0 } else { 1 }
   }
 
-  if are_all_fit { return publish(Booklet.of(puzzles), options) }
+  if are_all_fit { return publish(Booklet.of(puzzles), title, options) }
   io.print_error(report.trim_end())
   1
 }
 
-fn publish(book: Booklet, options: Options) -> u8 {
+// The title is added last, so that it has no say in the puzzles.
+fn publish(made: Booklet, title: Title, options: Options) -> u8 {
+  book = Booklet { ..made, title }
   output = if options.text { plain_text.render(book) } else { pages.render(book) }
   io.save_or_print(options.out?.path(), add => add(output)) catch e {
     return io.report(1, "lakes: {e}")

@@ -107,6 +107,7 @@ test "a grade has its usual width, and a grid is square, unless the options say 
     width: none,
     height: none,
     seed: none,
+    title: none,
     text: false,
     from: [],
     check: false,
@@ -130,6 +131,7 @@ test "each chosen grade gets --count plans of the chosen size" (
     width,
     height,
     seed: none,
+    title: none,
     text: false,
     from: [],
     check: false,
@@ -370,5 +372,118 @@ test "options that don't go with --from or --check are refused" with scenarios {
     write_file("one", "3 . .\n")
     outcome = run_command(arguments)
     expect outcome.exit_code == 2 and outcome.stdout == ""
+  })
+}
+
+test "--title heads a seed's booklet" with scenarios {
+  with_tool(() => {
+    expect printed("--text --seed 3 --width 4 --height 3 --count 1 --title 'Puzzles for June'")
+      == """
+        Puzzles for June, seed 3
+
+        Puzzle 1, easy
+        .  5  4  4
+        .  .  .  4
+        1  .  .  5
+
+        Puzzle 2, medium
+        .  2  4  .
+        4  .  .  2
+        1  .  .  1
+
+        Puzzle 3, hard
+        7  1  .  7
+        .  .  .  .
+        .  .  7  2
+
+        Key 1
+        2* 5  4  4
+        2* 5  4  4
+        1  5  5  5
+
+        Key 2
+        2  2  4  2
+        4  4  4  2
+        1  2* 2* 1
+
+        Key 3
+        7  1  7  7
+        7  7  7  2
+        2* 2* 7  2
+
+        """
+  })
+}
+
+test "--title heads brought puzzles, as typed but for the spaces at its ends" with scenarios {
+  with_tool(() => {
+    write_file("mine.txt", ". 2 4 .\n4 . . 2\n1 . . 1\n\n3 . .\n")
+    expect printed(`--from mine.txt --text --title '  Lakes & <Ponds>, "Vol. 2" '`) == """
+      Lakes & <Ponds>, "Vol. 2"
+
+      Puzzle 1, easy
+      3  .  .
+
+      Puzzle 2, medium
+      .  2  4  .
+      4  .  .  2
+      1  .  .  1
+
+      Key 1
+      3  3  3
+
+      Key 2
+      2  2  4  2
+      4  4  4  2
+      1  2* 2* 1
+
+      """
+  })
+}
+
+test "a title may have forty characters, or start with a dash" with scenarios {
+  typed = each("Lakes of Åland, Öland and Småland, no. 7", "-June-", "\u{10fe80}")
+  with_tool(() => {
+    stdout = "{typed}\n\nPuzzle 1, easy\n3  .  .\n\nKey 1\n3  3  3\n"
+    argument = system.decode_file_name(typed)
+    expect run_command("--from - --text --title '{argument}'", input: "3 . .\n")
+      == CommandResult { exit_code: 0, stdout }
+  })
+}
+
+test "a bad title is refused, and nothing is printed or saved" with scenarios {
+  typed = each(
+    "Lakes of Åland, Öland and Småland, no. 70",
+    "   ",
+    "",
+    "Puzzles\tfor June",
+    "June\n",
+    system.decode_file_name([0xc5]),
+  )
+  rest = each("--from one.txt --text", "--from one.txt", "--from one.txt -o old", "-s 1 -o old")
+  with_tool(() => {
+    write_file("one.txt", "3 . .\n")
+    outcome = run_command("{rest} --title '{typed}'")
+    expect outcome.exit_code == 2 and outcome.stdout == "" and outcome.stderr.contains("--title")
+    expect read_file("old") == "an earlier booklet"
+  })
+}
+
+test "--title doesn't go with --check" with scenarios {
+  with_tool(() => {
+    write_file("one.txt", "3 . .\n")
+    outcome = run_command("--check --from one.txt --title 'Puzzles for June'")
+    expect outcome.exit_code == 2 and outcome.stdout == "" and outcome.stderr.contains("--title")
+  })
+}
+
+test "a titled booklet is saved, and reads back as the same puzzles" with scenarios {
+  typed = each("Ada is 7", "1 2 3")
+  with_tool(() => {
+    write_file("usual", printed("--text -s 1 -n 1 --width 4"))
+    expect printed("--text -s 1 -n 1 --width 4 --title '{typed}' -o made") == ""
+    expect printed("--from made --text --title '{typed}' -o brought") == ""
+    expect read_file("brought")?.lines().first() == typed
+    expect printed("--from brought") == printed("--from usual")
   })
 }
