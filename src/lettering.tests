@@ -11,8 +11,13 @@ test "narrow letters need less room than wide ones" {
 }
 
 test "an accent adds little, however it's typed" {
-  expect width("A") <= width("Å") <= width("A") + 5
+  expect width("Å") == width("A")
+  expect width("e") < width("ệ") <= width("e") + 5
   expect width("A\u{30a}") == width("Å")
+}
+
+test "a letter that overhangs needs more room at either end" {
+  expect width("jet") > width("ejt") and width("elf") > width("efl")
 }
 
 test "other scripts and emoji have room too" {
