@@ -32,9 +32,9 @@ data Options {
         and height is none
         and seed is none),
     "--from can't be used with --grade, --count, --width, --height or --seed",
+    not check or title is none, "--check can't be used with --title",
     not check or not from.is_empty(), "--check needs --from",
-    not check or (not text and out is none), "--check can't be used with --text or --out",
-    not check or title is none, "--check can't be used with --title"
+    not check or (not text and out is none), "--check can't be used with --text or --out"
 
 Options is cli.Cli {
   out as "-o --out FILE",

@@ -470,9 +470,10 @@ test "a bad title is refused, and nothing is printed or saved" with scenarios {
 }
 
 test "--title doesn't go with --check" with scenarios {
+  rest = each("--from one.txt", "--from one.txt --text", "")
   with_tool(() => {
     write_file("one.txt", "3 . .\n")
-    outcome = run_command("--check --from one.txt --title 'Puzzles for June'")
+    outcome = run_command("--check {rest} --title 'Puzzles for June'")
     expect outcome.exit_code == 2 and outcome.stdout == "" and outcome.stderr.contains("--title")
   })
 }
