@@ -102,8 +102,15 @@ fn check_or_set(options: Options, title: Title) -> u8 {
   1
 }
 
+spec fn is_retitled(shown: Booklet, made: Booklet, title: Title) -> Bool {
+  shown.title == title and shown.seed == made.seed and shown.puzzles == made.puzzles
+}
+
 // The title is added last, so that it has no say in the puzzles.
 fn publish(made: Booklet, title: Title, options: Options) -> u8 {
+  claim before plain_text.render(shown) { is_retitled(shown, made, title) }
+  claim before pages.render(shown) { is_retitled(shown, made, title) }
+
   book = Booklet { ..made, title }
   output = if options.text { plain_text.render(book) } else { pages.render(book) }
   io.save_or_print(options.out?.path(), add => add(output)) catch e {
