@@ -6,6 +6,7 @@ Makes a booklet of graded region puzzles (Fillomino). Each number gives the area
     tmp/main --out lakes.svg                          # four puzzles of each grade, in a few seconds
     tmp/main --grade hard --count 2 --width 14 --height 9 --seed 7 > hard.svg
     tmp/main --text --grade easy --count 1            # for a terminal, with a * on hidden lakes
+    tmp/main --title 'Puzzles for June' -o june.svg   # with a title of your own
     tmp/main --check --from run.txt --from mine.txt   # a verdict on each puzzle that you bring
     tmp/main --from run.txt --from mine.txt -o best.svg
 
@@ -19,9 +20,15 @@ The booklet is one SVG with a cover, the puzzles and the keys. Open it in a brow
 
 It exits with 1 if the grid is too small for the grade or the file can't be saved, with 2 for a wrong option, and with 102 if `--count` is so large that memory runs out.
 
+## A title of your own
+
+`--title TEXT` takes the place of "Lakes of the Right Size" on the cover, in the footers, on the browser's tab and in the first line of `--text`. Any seed still follows it. It works with `--from` and `--out`, and never changes the puzzles. A long title gets smaller type, so that it stays on one line and 15 mm from the cover's edges.
+
+Spaces at either end are dropped, and what's left has to be 1 to 40 Unicode code points, which are shown as typed. It exits with 2, and prints and saves nothing, if the title is empty, too long or not UTF-8, if it has a control character such as a tab or a line break, or with `--check`.
+
 ## Puzzles that you bring
 
-`--from FILE` reads puzzles as `--text` writes them, and `-` is standard input. A square is `.` or a digit from 1 to 9, set apart by spaces or tabs. A blank line ends a grid, and so does a heading, which starts with `Lakes`, `Puzzle` or `Key`. A grid directly under `Key` is skipped, and grades and keys are worked out afresh.
+`--from FILE` reads puzzles as `--text` writes them, and `-` is standard input. A square is `.` or a digit from 1 to 9, set apart by spaces or tabs. A blank line ends a grid, and so does a heading, which starts with `Lakes`, `Puzzle` or `Key`. A grid directly under `Key` is skipped, and grades and keys are worked out afresh. A booklet's own title is skipped too, so long as `Puzzle 1` still follows it and `Key 1` is still there. Otherwise, delete the title's line.
 
 `--check` prints `FILE:LINE: VERDICT` for each puzzle:
 
@@ -37,7 +44,7 @@ It exits with 1 if the grid is too small for the grade or the file can't be save
 
 Without `--check`, the puzzles become a booklet with no seed, easiest grade first and otherwise in the order read. Sizes may be mixed. If any puzzle is unfit, there's no booklet, and the verdicts on those go to standard error.
 
-Either way it exits with 1 if a puzzle is unfit, and with 2 if a file can't be read, has a bad row or has no puzzle. `--from` doesn't go with `--grade`, `--count`, `--width`, `--height` or `--seed`, nor `--check` with `--text` or `--out`.
+Either way it exits with 1 if a puzzle is unfit, and with 2 if a file can't be read, has a bad row or has no puzzle. `--from` doesn't go with `--grade`, `--count`, `--width`, `--height` or `--seed`, nor `--check` with `--text`, `--out` or `--title`.
 
 ## How sure it is
 
@@ -52,6 +59,8 @@ The proofs rest on the rules as src/rules.stet words them. They say what holds w
 - A seed's booklet has one puzzle for each that was planned, with that plan's grade and size. Turning the options into plans is only tested.
 - A booklet of brought puzzles has just the fit ones that it's handed, easiest first. That it's handed them all, that their order is otherwise kept, and that an unfit one stops it are only tested.
 - The places for the puzzles and keys are at least 15 mm from a page's edges and apart, with room for their captions. That each is drawn in a place of its own is only tested, and so is the cover's layout.
+- Adding the title leaves a booklet's seed and puzzles as they were made or brought, in their order and with their grades and solutions. That they're then drawn the same is only tested.
+- The size that's chosen for a line of text is the usual one if the line's estimated width fits the room, and otherwise the largest at which it does. The estimate, and the room that a title or a footer is given, are only tested.
 
 **Checked on every run.** The program throws away what fails one of these checks, and is proved to let none of it through:
 - A solution keeps the clues, every square is in a lake whose area equals its number, and equal lakes never share a side. That goes for those in a verdict too, and its two solutions differ.
@@ -63,8 +72,9 @@ The proofs rest on the rules as src/rules.stet words them. They say what holds w
 - That the grades are those of the table. src/reader.tests is a model of someone who reasons by it. The easy and medium solvers have to fill in just what the model does, and it checks each forced move of a hard puzzle's suppositions.
 - That the maker finds a puzzle at all, and keeps to the limits in NOTES.md on the number and size of hidden lakes.
 - That a seed repeats, also on one core, and that a booklet's puzzles are independent of each other.
-- The options, the plain text and saving, and that a booklet's text reads back as the same puzzles, grades and keys.
+- The options, the rules for a title, the plain text and saving, and that a booklet's text reads back as the same puzzles, grades and keys, whatever its title.
 - That the search ends in good time, and seldom gives up. test/verdicts.py drops or changes a clue in made puzzles of the usual sizes, and allows one in twenty to be undecided. In a trial of 2,400, none was. It also checks verdicts on 5×5 grids with a search of its own.
 - That mixed sizes share pages well, so that a 30×30 among twelve 7×7s adds at most four.
 - That the pages show the right clues, numbers, shores and gold lakes, and that nothing is covered, cut off or too small. test/read_back.py reads them out of the SVG, and solves the smaller puzzles with a search of its own. test/largest.py reads back 30×30 grids, and test/brought.py mixed sizes. They use no browser: test/paper.py works out what ends up on top, and estimates how wide a line of text is.
+- That a title is shown as words and never as markup, and keeps clear of the cover's margins and the page numbers. test/titles.py measures about 500 titles in Chromium, in the usual fonts and in DejaVu, and is skipped if Chromium isn't installed. Georgia and East Asian fonts haven't been measured, since they weren't at hand.
 - That each page is printed in place on a sheet of its own. test/printed.py prints 151 pages in Chromium, and is skipped if that isn't installed. No other browser has been tried, and no real printer.
