@@ -1,0 +1,34 @@
+# Reviews
+
+## 2027-01-09, of 118b3e0
+
+Three bugs, all in how `--title` is set. I found none in the puzzles, grades, keys or verdicts.
+
+**Tried:**
+- Each grade on 74 grid shapes, up to 30 squares long, read back with `--from`, and the limits on hidden lakes.
+- `--check` on about 1,600 grids: spoiled 30×30s, lattices of clues, blank grids and sparse small ones. The slowest took 0.7 s.
+- Files that were joined, cut short, given twice, linked or piped, or had odd line ends or encodings. Saves through a link, onto the input and to a full disk. A failed save kept the old file.
+- A 30×30 at each place among twelve 7×7s, and booklets of up to 30,000 puzzles.
+- Titles that look like options, headings or rows, and bad UTF-8. About 2,100 titles measured in Chromium, which sets the cover in Liberation Serif here. Georgia wasn't at hand.
+
+### Bugs
+1. **Greek capitals with breathing marks take a title into the margin, or off the page.**
+   - Input: `--title 'ἪἪἪἪἪἪἪἪἪἪἪἪἪἪ'` (14 of U+1F2A), or 30 of `Ἵ` (U+1F3D), which is narrower than `W`.
+   - Right: at least 15 mm from the edges, as README.md and the ticket say. NOTES.md excepts only signs over 1.3 times the type's size, and these are 1.1 and 0.6.
+   - Seen: the first is 214 mm wide and the second 245 mm, on a 210 mm page, so both ends are cut off. Some 55 such letters pass the margin when repeated. Real words did so only in DejaVu Serif, which NOTES.md says is allowed for: `Ἕλληνες Ἥρωες, Ἰούνιος 2027` is 13.3 mm from the edges, and `Ὦ Ἥλιε, Ὦ Ἥρα, Ὦ Ἕλληνες` 9.6 mm.
+2. **Titles that fit easily are shrunk, to as little as 40%.**
+   - Input: `--title 'ألغاز البحيرات لشهر يونيو'`, `--title 'חידות לחודש יוני'` or `--title 'Our Family 👨‍👩‍👧‍👦'`.
+   - Right: size 150, since the ticket says "A title that fits keeps today's size". At 150 they'd take at most 158, 103 and 108 mm of the 180, even in DejaVu.
+   - Seen: sizes 60, 95 and 118. The Arabic title is 62 mm wide, and not much taller than the rules below it (44). Armenian and Georgian titles that fit got 75. NOTES.md gives the allowance behind this, but the ticket doesn't allow it.
+3. **A title can make every footer show the seed backwards.** It takes a rare character.
+   - Input: `--seed 12345 --title $'June \u202eabc'`, with a right-to-left override, which is accepted.
+   - Right: `, seed 12345` follows the title. README.md says that each page shows the seed that makes the booklet again.
+   - Seen: the footer reads `June 54321 dees ,cba`.
+
+### For the owner to decide
+These follow the tickets or NOTES.md, but could hurt a user. Below, run.txt is any booklet that `--text` wrote.
+- **Should joining files lose a puzzle without warning?** In `cat run.txt mine.txt | tmp/main --from -`, if mine.txt starts with a grid, that grid counts as part of run.txt's last key. It's left out, and the exit code is 0. `--check` skips it too. So it does a grid directly under a heading such as `Key West special`.
+- **Should a one-row puzzle on the first line be skipped without warning?** This is NOTES.md's open question. Replace run.txt's title line by `2 . 2`, which has no solution: `--check` says nothing of it, and exits with 0.
+- **Should a titled booklet be harder to reuse than an untitled one?** With `--title June`, its text exits with 2 once its keys are removed, or when it follows a blank line or another file's puzzles. The message speaks of squares, and not of the title. With `--title 1`, the title silently becomes a 1×1 puzzle.
+- **Should "fits" mean in the widest font?** `Happy Birthday, Grandma!` gets size 128, though at 150 it would take 164 of the 180 mm in the font that Chromium used. In DejaVu Serif it wouldn't fit.
+- **May very wide characters leave the page?** NOTES.md says that they can reach the margin. Twelve of `⟹` come within 6 mm of the edges, and twelve of `‱` or thirty of the Inuktitut letter `ᙱ` are cut off.
