@@ -48,19 +48,20 @@ Either way it exits with 1 if a puzzle is unfit, and with 2 if a file can't be r
 
 ## How sure it is
 
-The proofs rest on the rules as src/rules.stet words them. They say what holds when a call returns, and not that it does return.
+The proofs rest on the rules as src/rules.stet words them. They don't show that the program finishes. They also stop short of input and output: reading options and files, drawing the pages and writing the text are only tested.
 
 **Proved:**
-- No puzzle has a second solution, even with extra lakes of any size that contain no clue. Each step of the solver keeps every solution, and a `Puzzle` (src/puzzle.stet) is only made from clues that it has finished.
-- A verdict is true of the clues that were read, allowing for clueless lakes of any size: `no solution` means that there's none, and `too hard` that there's exactly one and the hard solver gets stuck. A grid of 25 squares or fewer is never `undecided`. Reading the clues and wording the verdict are only tested.
+- No puzzle has a second solution, even with extra lakes of any size that contain no clue.
+- The verdicts `no solution`, `more than one solution` and `too hard` are never false, and a puzzle that's called fit has exactly one solution. That too allows for clueless lakes of any size. The count in `2 hidden` is only tested.
+- A grid of 25 squares or fewer is never `undecided`.
 - Two squares are neighbors just when they share a side.
-- The lakes that a key is told to highlight are just those that have no clue. Drawing them is only tested.
-- The solver finishes a puzzle at its grade, and gets stuck at each easier one. It writes at most eight moves after a supposition. That its reasoning is that of the table above is only tested.
-- A seed's booklet has one puzzle for each that was planned, with that plan's grade and size. Turning the options into plans is only tested.
-- A booklet of brought puzzles has just the fit ones that it's handed, easiest first. That it's handed them all, that their order is otherwise kept, and that an unfit one stops it are only tested.
-- The places for the puzzles and keys are at least 15 mm from a page's edges and apart, with room for their captions. That each is drawn in a place of its own is only tested, and so is the cover's layout.
-- Adding the title leaves a booklet's seed and puzzles as they were made or brought, in their order and with their grades and solutions. That they're then drawn the same is only tested.
-- The size that's chosen for a line of text is the usual one if the line's estimated width fits the room, and otherwise the largest at which it does. The estimate, and the room that a title or a footer is given, are only tested.
+- The lakes that are picked for a key to highlight are just those that have no clue.
+- The program's solver finishes a puzzle at its grade, and gets stuck at each easier one. It follows a supposition for at most eight moves. That it reasons as the table of grades says is only tested.
+- A made booklet has a puzzle for each grade and size on its list, in that order. Working out that list from the options is only tested.
+- Sorting brought puzzles puts the easiest first, and loses or adds none. That every fit puzzle gets that far, that those of one grade keep their order, and that an unfit one stops the booklet are only tested.
+- The places for puzzles and keys are at least 15 mm from a page's edges and don't overlap, and each has room above it for a caption. That every puzzle and key gets a place of its own is only tested, and so is the cover's layout.
+- Putting a title on a booklet changes neither its seed nor its puzzles, with their order, grades and solutions. That the title has no say in making them is only tested.
+- A title or a footer gets the largest type, up to the usual size, at which an estimate of its width fits the room that it's given. That it really fits isn't proved, and the estimate can be too low or too high (see REVIEWS.md).
 
 **Checked on every run.** The program throws away what fails one of these checks, and is proved to let none of it through:
 - A solution keeps the clues, every square is in a lake whose area equals its number, and equal lakes never share a side. That goes for those in a verdict too, and its two solutions differ.
@@ -76,5 +77,5 @@ The proofs rest on the rules as src/rules.stet words them. They say what holds w
 - That the search ends in good time, and seldom gives up. test/verdicts.py drops or changes a clue in made puzzles of the usual sizes, and allows one in twenty to be undecided. In a trial of 2,400, none was. It also checks verdicts on 5×5 grids with a search of its own.
 - That mixed sizes share pages well, so that a 30×30 among twelve 7×7s adds at most four.
 - That the pages show the right clues, numbers, shores and gold lakes, and that nothing is covered, cut off or too small. test/read_back.py reads them out of the SVG, and solves the smaller puzzles with a search of its own. test/largest.py reads back 30×30 grids, and test/brought.py mixed sizes. They use no browser: test/paper.py works out what ends up on top, and estimates how wide a line of text is.
-- That a title is shown as words and never as markup, and keeps clear of the cover's margins and the page numbers. test/titles.py measures about 500 titles in Chromium, in the usual fonts and in DejaVu, and is skipped if Chromium isn't installed. Georgia and East Asian fonts haven't been measured, since they weren't at hand.
+- That a title is shown as words and never as markup, and keeps clear of the cover's margins and the page numbers. test/titles.py measures about 500 titles in Chromium, mostly in Latin, modern Greek and Cyrillic letters, in the usual fonts and in DejaVu, and is skipped if Chromium isn't installed. Georgia and East Asian fonts haven't been measured, since they weren't at hand.
 - That each page is printed in place on a sheet of its own. test/printed.py prints 151 pages in Chromium, and is skipped if that isn't installed. No other browser has been tried, and no real printer.
