@@ -5,7 +5,7 @@
 Three bugs, all in how `--title` is set. I found none in the puzzles, grades, keys or verdicts.
 
 **Tried:**
-- Each grade on 74 grid shapes, up to 30 squares long, read back with `--from`, and the limits on hidden lakes.
+- Each grade on 76 grid shapes, up to 30 squares long, read back with `--from`, and the limits on hidden lakes.
 - `--check` on about 1,600 grids: spoiled 30×30s, lattices of clues, blank grids and sparse small ones. The slowest took 0.7 s.
 - Files that were joined, cut short, given twice, linked or piped, or had odd line ends or encodings. Saves through a link, onto the input and to a full disk. A failed save kept the old file.
 - A 30×30 at each place among twelve 7×7s, and booklets of up to 30,000 puzzles.
