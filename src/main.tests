@@ -488,3 +488,58 @@ test "a titled booklet is saved, and reads back as the same puzzles" with scenar
     expect printed("--from brought") == printed("--from usual")
   })
 }
+
+test "a hard puzzle is still hard with its rows reversed, or with a true clue added"
+    with scenarios {
+  with_tool(() => {
+    write_file(
+      "turned.txt",
+      """
+        1 . . .
+        . 4 . 1
+        4 4 . .
+
+        4 4 . .
+        . 4 . 1
+        1 . . .
+
+        . 1 3 .
+        2 . . 5
+        . . . .
+        1 5 5 .
+
+        . . . .
+        . . 2 4
+        . 4 . .
+        . . . 7
+
+        """,
+    )
+    expect printed("--check --from turned.txt") == """
+      turned.txt:1: hard, 1 hidden
+      turned.txt:5: hard, 1 hidden
+      turned.txt:9: hard, 1 hidden
+      turned.txt:14: hard, 1 hidden
+
+      """
+  })
+}
+
+test "a puzzle that needs eight forced moves is hard, and one that needs nine is too hard"
+    with scenarios {
+  with_tool(() => {
+    write_file("eight.txt", ". 3 . 3 1\n. . . . .\n. 5 . 1 .\n. 6 . . 5\n")
+    write_file("nine.txt", ". . 8 5 1\n. 1 . . .\n. 5 . . .\n. . . 1 .\n")
+    stdout = """
+      eight.txt:1: hard, 1 hidden
+      nine.txt:1: too hard
+      8  8  8  5  1
+      8  1  5  5  4*
+      8  5  5  4* 4*
+      8  8  8  1  4*
+
+      """
+    expect run_command("--check --from eight.txt --from nine.txt")
+      == CommandResult { exit_code: 1, stdout }
+  })
+}
