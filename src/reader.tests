@@ -24,6 +24,48 @@ pub fn Sheet.worked(take self, grade: Grade) -> Sheet {
   }
 }
 
+// Writes all that hard reasoning can. The solution only saves time, since its numbers never fail.
+pub fn Sheet.supposed(take self, solution: [Int]) -> Sheet {
+  loop {
+    self = @worked(:medium)
+    ways = @all_choices().first_where(moves => {
+      moves.all(move => move.digit == solution[move.square] or @is_dead_end(move))
+        and moves.count(move => move.digit == solution[move.square]) == 1
+    }) else return self
+
+    for move in ways {
+      if move.digit == solution[move.square] { @cells[move.square] = move.digit }
+    }
+  }
+}
+
+// Tries every way to make up to eight forced moves after a supposed one.
+pub fn Sheet.is_dead_end(self, supposed: Move) -> Bool {
+  var reached = Set.of([@after(supposed)])
+  for _ in 0..=8 {
+    var next = Set<Sheet>()
+    for sheet in reached {
+      for choices in sheet.all_choices() {
+        if choices.is_empty() { return true }
+        if choices is [move] { next.add(sheet.after(move)) }
+      }
+    }
+
+    reached = next
+  }
+
+  false
+}
+
+fn Sheet.after(take self, move: Move) -> Sheet {
+  @cells[move.square] = move.digit
+  self
+}
+
+pub fn Sheet.all_choices(self) -> List<List<Move>> {
+  List.filled_by(@cells.size, square => @choices(square, :medium)).join([])
+}
+
 // Returns lists of moves, from looking at one square. A solution has a move from each list.
 pub fn Sheet.choices(self, square: Int, grade: Grade) -> List<List<Move>> {
   digit = @cells[square]
@@ -54,19 +96,11 @@ pub fn Sheet.choices(self, square: Int, grade: Grade) -> List<List<Move>> {
 pub fn Sheet.is_refuted(take self, supposed: Move, forced: [Move]) -> Bool {
   @cells[supposed.square] = supposed.digit
   for move in forced {
-    if not @has_choices(choices => choices == [move]) { return false }
+    if not @all_choices().has([move]) { return false }
     @cells[move.square] = move.digit
   }
 
-  forced.size <= 8 and @has_choices(choices => choices.is_empty())
-}
-
-pub fn Sheet.has_choices(self, is_wanted: fn([Move]) -> Bool) -> Bool {
-  for square in 0..@cells.size {
-    if @choices(square, :medium).any(choices => is_wanted(choices)) { return true }
-  }
-
-  false
+  forced.size <= 8 and @all_choices().has([])
 }
 
 fn Sheet.pond(self, move: Move) -> List<Int> {

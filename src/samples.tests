@@ -1,8 +1,11 @@
 // Boards for tests, written as rows of digits with a dot for a blank.
+import random
 import ./board { Board }
+import ./divide
 import ./grid { Grid }
 import ./puzzle { Puzzle }
 import ./rules { Digit }
+import ./search
 
 pub fn board(rows: Str) -> Board {
   lines = rows.words().list()
@@ -11,3 +14,19 @@ pub fn board(rows: Str) -> Board {
 }
 
 pub fn puzzle(rows: Str) -> Puzzle { Puzzle.of(board(rows)) else panic("that's no puzzle") }
+
+// Erases a random solution's numbers for as long as it's the only one, however hard that makes it.
+pub fn thinned(grid: Grid, seed: Int) -> (Board, List<Int>) {
+  var rng = random.new(seed), squares = grid.squares()
+  solution = divide.into_lakes(grid, edit rng)
+  var clues = Board(grid, solution.map(number => some(Digit(number))))
+  rng.shuffle(edit squares)
+  for square in squares {
+    var trial = copy clues
+    trial.erase(square)
+    findings = search.run(trial)
+    if findings.is_complete and findings.solutions.size == 1 { clues = trial }
+  }
+
+  (clues, solution)
+}

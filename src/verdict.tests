@@ -1,8 +1,10 @@
 import random
 import ./grid { Grid, Side }
 import ./model
+import ./reader
 import ./rules { Digit }
 import ./samples
+import ./solver { Grade }
 
 fn verdict_on(rows: Str) -> Verdict { Verdict.of(samples.board(rows)) }
 
@@ -41,5 +43,72 @@ test "the verdict is the model's" {
 
     expect shown.size == min(expected.size, 2) and shown.all(numbers => expected.has(numbers))
     if shown is [first, second] { expect first < second }
+  }
+}
+
+// Of clues that have just one solution. It's none if they're too hard.
+fn grade_of(clues: Board) -> Grade? {
+  match Verdict.of(clues) {
+    :fit(puzzle) => puzzle.grade
+    :too_hard(_) => none
+    else => panic("it has one solution, and is small enough to decide")
+  }
+}
+
+fn grade_by_table(clues: Board, solution: [Int]) -> Grade? {
+  sheet = reader.sheet_of(clues)
+  if sheet.worked(:easy).cells == solution { return :easy }
+  if sheet.worked(:medium).cells == solution { return :medium }
+  if sheet.supposed(solution).cells == solution { :hard } else { none }
+}
+
+test "a puzzle gets the grade that a reader of the table would give it, or is too hard for both" {
+  (width, height): (Side, Side) = each((4, 4), (5, 4), (3, 7), (12, 2), (5, 5))
+  var grades = List<Grade?>()
+  for seed in 0..60 {
+    (clues, solution) = samples.thinned(Grid(width, height), seed)
+    expect grade_of(clues) == grade_by_table(clues, solution)
+    grades.push(grade_of(clues))
+  }
+
+  expect grades.has(:hard) and grades.has(none)
+}
+
+// Returns a board turned and mirrored in all eight ways.
+fn turns(take board: Board) -> List<Board> {
+  var boards = List<Board>()
+  for _ in 0..4 {
+    (width, height) = (board.grid.width, board.grid.height)
+    flipped = board.cells.chunks(width).list().reversed().join([])
+    columns = board.grid.squares().map(at => flipped[at % height * width + at / height])
+    boards.push(Board(Grid(width, height), flipped))
+    board = Board(Grid(height, width), columns)
+    boards.push(board)
+  }
+
+  boards
+}
+
+expect Set.of(turns(samples.board("123 456")).map(board => board.cells)).size == 8
+
+test "a puzzle keeps its grade however it's turned or mirrored" {
+  (width, height): (Side, Side) = each((4, 4), (5, 5), (8, 3), (7, 6))
+  for seed in 0..80 {
+    (clues, _) = samples.thinned(Grid(width, height), seed)
+    grade = grade_of(clues)
+    for turned in turns(clues) { expect grade_of(turned) == grade }
+  }
+}
+
+test "a true clue never makes a puzzle harder" {
+  (width, height): (Side, Side) = each((4, 4), (5, 5), (8, 3))
+  for seed in 0..100 {
+    (clues, solution) = samples.thinned(Grid(width, height), seed)
+    grade = grade_of(clues) else continue
+    for square, number in solution {
+      var more = copy clues
+      more.write(board.Move { square, digit: number })
+      expect grade_of(more) is some(after) and Int(after) <= Int(grade)
+    }
   }
 }
