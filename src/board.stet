@@ -65,6 +65,13 @@ pub fn Board.pond(self, move: Move) -> List<Int> {
   pond
 }
 
+// All of a pond's squares tell the same, so it's enough to look at its first.
+pub fn Board.is_worth_a_look(self, square: Int) -> Bool {
+  digit = @cells[square] else return true
+  pond = @pond(Move { square, digit })
+  pond.size < digit and pond.min() == square
+}
+
 // Returns false if the square has another number, or if the move would overfill a lake.
 pub fn Board.fits(self, move: Move) -> Bool {
   claim every numbers: List<Int> {

@@ -63,6 +63,20 @@ fn strait(board: Board, known: Move) -> List<Move>? {
   none
 }
 
+// Returns all the squares without which a pond would be shut in, or none if it's shut in already.
+pub fn straits(board: Board, known: Move) -> List<Move>? {
+  require board.cells[known.square] == known.digit
+  claim every numbers: List<Int> {
+    if board.is_solved_by(numbers) {
+      result is some(moves) and every move in moves { move.is_in(numbers) }
+    }
+  }
+
+  room = try board.room(known)
+  room.filter(square => board.is_blank(square) and board.room(known, dam: square) is none)
+    .map(square => Move { ..known, square })
+}
+
 // A pocket is a group of blank squares that numbers have shut in. This returns the digits that one
 // of its squares could hold, in a lake from outside or in a new one with no clue. A large pocket
 // could hide a lake of ten or more, so digits wouldn't cover it, and the result is none.

@@ -16,6 +16,12 @@ test "counting finds a square that a pond can't do without" {
   expect pairs(by_counting(board, 1)) == [(2, 4)]
 }
 
+test "a pond may have several straits" {
+  known = Move { square: 1, digit: 4 }
+  expect pairs(straits(samples.board(".4..."), known)) == [(2, 4), (3, 4)]
+  expect straits(samples.board(".4.1"), known) is none
+}
+
 test "a pond that's shut in has no choices" {
   expect by_counting(samples.board(".4.1"), 1)?.size == 0
 }
