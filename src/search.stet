@@ -6,7 +6,7 @@ import ./sketch { Guess, Sketch }
 pub const max_work = 30_000_000
 
 // A grid with at most this many squares is always searched to the end.
-const small_area = 25
+pub const small_area = 25
 
 // The solutions that were found, which are at most two, and whether there are no others.
 pub data Findings { solutions: List<List<Int>>, is_complete: Bool }

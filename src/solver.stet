@@ -4,7 +4,7 @@ import ./board { Board, Move }
 import ./choices { is_exhaustive }
 
 // How far a reader is expected to follow a supposition, in forced moves.
-const max_chain = 8
+pub const max_chain = 8
 
 pub table Grade | easier: Grade? {
   easy          | none
