@@ -73,7 +73,8 @@ pub fn straits(board: Board, known: Move) -> List<Move>? {
   }
 
   room = try board.room(known)
-  room.filter(square => board.is_blank(square) and board.room(known, dam: square) is none)
+  room
+    .filter(square => board.is_blank(square) and board.room(known, dam: square) is none)
     .map(square => Move { ..known, square })
 }
 

@@ -2,6 +2,7 @@
 import ./board { Board }
 import ./rules
 import ./solver { Grade }
+import ./supposing
 
 pub type Puzzle {
   pub readonly clues: Board,
@@ -13,41 +14,74 @@ pub type Puzzle {
   claim every other: List<Int> {
     if @clues.is_solved_by(other) { other == @solution }
   }
-  // The solver fills in every square at this grade, and gets stuck at each easier one.
+  // This grade's reasoning fills in every square, and each easier one's gets stuck.
   claim not solver.solve(@clues, @grade).cells.has(none)
+    or (@grade is :hard and not fully_supposed(@clues).board.cells.has(none))
   claim every easier: Grade {
     if Int(easier) < Int(@grade) { solver.solve(@clues, easier).cells.has(none) }
   }
 
-// Solves some clues, and gives them the easiest grade whose reasoning is enough. Returns none if no
-// grade's is.
-pub fn Puzzle.of(clues: Board) -> Puzzle? {
-  claim if result is some(puzzle) { puzzle.clues == clues }
-  claim every numbers: List<Int> {
-    if result is none and clues.is_solved_by(numbers) { solver.solve(clues, :hard).cells.has(none) }
-  }
-
-  for grade in Grade.all {
-    if solution_by(clues, grade) is some(solution) { return Puzzle { clues, solution, grade } }
-  }
-
-  none
+// Where the solver's hard reasoning stops, this goes on with every supposition that it missed.
+pub spec fn fully_supposed(clues: Board) -> supposing.Progress {
+  supposing.solve(solver.solve(clues, :hard))
 }
 
-fn solution_by(clues: Board, grade: Grade) -> List<Int>? {
+pub type Attempt = solved(Puzzle) | stuck(Board)
+
+// Solves some clues, and gives them the easiest grade at which the solver finishes them. If there's
+// none, this returns how far it got.
+pub fn attempt(clues: Board) -> Attempt {
+  claim if result is :solved(puzzle) {
+    puzzle.clues == clues and not solver.solve(clues, puzzle.grade).cells.has(none)
+  }
+
+  claim if result is :stuck(worked) { worked == solver.solve(clues, :hard) }
+  claim every numbers: List<Int> {
+    if result is :stuck(_) and clues.is_solved_by(numbers) {
+      every grade: Grade { solver.solve(clues, grade).cells.has(none) }
+    }
+  }
+
+  var worked = copy clues
+  for grade in Grade.all {
+    worked = solver.solve(clues, grade)
+    if solution_on(worked, clues) is some(solution) {
+      return :solved(Puzzle { clues, solution, grade })
+    }
+  }
+
+  :stuck(worked)
+}
+
+pub fn Puzzle.of(clues: Board) -> Puzzle? {
+  if attempt(clues) is :solved(puzzle) { puzzle } else { none }
+}
+
+// Returns a hard puzzle, if supposing has finished what the solver couldn't.
+pub fn Puzzle.supposed(clues: Board, worked: Board) -> Puzzle? {
+  proved require attempt(clues) is :stuck(_) and worked == fully_supposed(clues).board
+
+  Puzzle { clues, solution: try solution_on(worked, clues), grade: :hard }
+}
+
+// Returns a board's numbers, if it's full and they solve the clues.
+fn solution_on(worked: Board, clues: Board) -> List<Int>? {
+  proved require every numbers: List<Int> {
+    if clues.is_solved_by(numbers) { worked.is_solved_by(numbers) }
+  }
+
   claim if result is some(solution) { clues.is_solved_by(solution) }
   claim every other: List<Int> {
     if result is some(solution) and clues.is_solved_by(other) { other == solution }
   }
 
-  claim if result is not none { not solver.solve(clues, grade).cells.has(none) }
+  claim if result is not none { not worked.cells.has(none) }
   claim every numbers: List<Int> {
-    if result is none and clues.is_solved_by(numbers) { solver.solve(clues, grade).cells.has(none) }
+    if result is none and clues.is_solved_by(numbers) { worked.cells.has(none) }
   }
 
-  cells = solver.solve(clues, grade).cells
   var numbers = List<Int>()
-  for square, cell in cells {
+  for square, cell in worked.cells {
     digit = try cell
     if clues.cells[square] is some(clue) and clue != digit { return none }
     numbers.push(digit)

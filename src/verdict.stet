@@ -3,6 +3,7 @@ import ./board { Board }
 import ./puzzle { Puzzle }
 import ./search
 import ./solver
+import ./supposing
 
 pub type Verdict =
   | fit(Puzzle)
@@ -27,16 +28,30 @@ spec fn Verdict.is_true_of(self, clues: Board) -> Bool {
 
 pub fn Verdict.of(clues: Board) -> Verdict {
   claim result.is_true_of(clues)
-  claim if result is :too_hard(_) { solver.solve(clues, :hard).cells.has(none) }
+  claim if result is :too_hard(_) {
+    solver.solve(clues, :hard).cells.has(none)
+      and puzzle.fully_supposed(clues).is_complete
+      and puzzle.fully_supposed(clues).board.cells.has(none)
+  }
 
   // Clues that a grade finishes are fit, however long a search of them would take.
-  if Puzzle.of(clues) is some(puzzle) { return :fit(puzzle) }
+  stuck = match puzzle.attempt(clues) {
+    :solved(solved) => return :fit(solved)
+    :stuck(worked) => worked
+  }
 
+  // Trying every supposition is slow, and can't finish clues that have no solution, or several.
   findings = search.run(clues)
+  if findings.solutions is [a, b, ..] {
+    return if a < b { :several(a, b) } else { :several(b, a) }
+  }
+
+  if findings.solutions.is_empty() and findings.is_complete { return :no_solution }
+
+  progress = supposing.solve(stuck)
+  if Puzzle.supposed(clues, progress.board) is some(solved) { return :fit(solved) }
   match findings.solutions {
-    [a, b, ..] => if a < b { :several(a, b) } else { :several(b, a) }
-    _ if not findings.is_complete => :undecided
-    [only] => :too_hard(only)
-    [] => :no_solution
+    [only] if findings.is_complete and progress.is_complete => :too_hard(only)
+    else => :undecided
   }
 }

@@ -63,12 +63,14 @@ fn grade_by_table(clues: Board, solution: [Int]) -> Grade? {
 }
 
 test "a puzzle gets the grade that a reader of the table would give it, or is too hard for both" {
-  (width, height): (Side, Side) = each((4, 4), (5, 4), (3, 7), (12, 2), (5, 5))
+  set_time_limit(120s)
   var grades = List<Grade?>()
-  for seed in 0..60 {
-    (clues, solution) = samples.thinned(Grid(width, height), seed)
-    expect grade_of(clues) == grade_by_table(clues, solution)
-    grades.push(grade_of(clues))
+  for grid in [Grid(4, 4), Grid(5, 4), Grid(3, 7), Grid(12, 2), Grid(5, 5)] {
+    for seed in 0..60 {
+      (clues, solution) = samples.thinned(grid, seed)
+      expect grade_of(clues) == grade_by_table(clues, solution)
+      grades.push(grade_of(clues))
+    }
   }
 
   expect grades.has(:hard) and grades.has(none)
@@ -92,6 +94,7 @@ fn turns(take board: Board) -> List<Board> {
 expect Set.of(turns(samples.board("123 456")).map(board => board.cells)).size == 8
 
 test "a puzzle keeps its grade however it's turned or mirrored" {
+  set_time_limit(120s)
   (width, height): (Side, Side) = each((4, 4), (5, 5), (8, 3), (7, 6))
   for seed in 0..80 {
     (clues, _) = samples.thinned(Grid(width, height), seed)

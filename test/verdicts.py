@@ -41,6 +41,16 @@ def changed(cells):
     return cells | {square: rng.choice("123456789".replace(cells[square], ""))}
 
 
+def turns(cells):
+    """Returns a puzzle turned and mirrored in all eight ways."""
+    width, height = (side + 1 for side in max(cells))
+    flips = [
+        {(x, y): cells[columns[x], rows[y]] for y in range(height) for x in range(width)}
+        for columns in [range(width), range(width)[::-1]] for rows in [range(height), range(height)[::-1]]
+    ]
+    return flips + [{(y, x): flip[x, y] for x in range(width) for y in range(height)} for flip in flips]
+
+
 def solution_in(rows, cells):
     """Returns a printed solution's numbers, after checking its lakes and stars."""
     entries, clues = cells_in(rows), clues_of(cells)
@@ -89,11 +99,15 @@ small = made("--seed 1 --count 40 --width 5")
 check_by_search([spoil(cells) for cells in small for spoil in [dropped, changed] * 3])
 
 # At most one in twenty is undecided, for each grade's usual size and each kind of slip.
+# Turning a puzzle doesn't change its verdict.
 for grade in ["easy", "medium", "hard"]:
     usual = made(f"--seed 2 --count 10 --grade {grade}")
     for spoil in [dropped, changed]:
         verdicts = [verdict for verdict, _ in judged([spoil(cells) for cells in usual * 10])]
         assert verdicts.count("undecided") * 20 <= len(verdicts)
+    for cells in usual:
+        (verdict,) = {verdict for verdict, _ in judged(turns(cells))}
+        assert verdict.startswith(grade), cells
 
 # Small grids have no limit on the work. These are the slowest that hill climbing found: their clues
 # need 26 squares or more, which the search only learns by trying.
@@ -105,3 +119,18 @@ largest = [scattered(30, 30, share, digits) for share in [0, 0.02, 0.1, 0.2] for
 verdicts = judged(largest)
 print(Counter(verdict for verdict, _ in verdicts))
 assert verdicts[0][0] == "more than one solution" and verdicts == judged(largest)
+
+# A made puzzle that has been turned, so that both the solver and the search give up on it.
+turned = grid("""
+    .....6.51...1.4.1.1.412.1.5..9 .6135..6..13.4.1....7.2.551... 883..2..17.22..2....8.....992.
+    .....2..67....553..87...1..999 .88...5..87.2.5551.87.2441.4.9 85...18.5..714.7....7171.42.1.
+    .8.85.2....4.....81.3...1..... 6..5..9.355996.7.9....65.51..3 .88.1.1...2.9.....7..1.6.53.93
+    ...8929....1499.6...76.6.463.. ...1....33.9.1.79.1..515.4.99. 1645.2219.99...7..5.8...47....
+    .4.5....99994.9.66..8857..6..6 .555344.3..2..1..6.3...8...69. 1......233.2..3466......78...3
+    .22.3488.2.7.7..6.131..5....3. ....22.3.2551..44.77.73.1.81.1 .13....3..8..5.....3..77....8.
+    3....1.31..1.87221.231.3.3.3.. .49..9992.3.3.263..2..1....5.1 1995..19....8.....1.16.1.1.228
+    ...7..5..1855...64.445..4.5.8. ...7.7174.755.1.6...4...4491.. 12...17....7...1.3..3.1..3..8.
+    ...2.7.444..712...2.13.....1.. 43.37..585...7122..1.6.143...8 .2.2..77..8...4..66.65..4.41.9
+    ...66...788.81.4.3335...85...3 ...6.22......881....2...7...5. 36....7.23.31.8.8.81.5.8.8..1.
+""")
+assert judged(turns(turned)) == [("hard, 45 hidden", [])] * 8
