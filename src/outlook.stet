@@ -44,6 +44,14 @@ pub fn Outlook.after(self, moves: [Move], edit work: Int) -> Outlook? {
 }
 
 fn look(take board: Board, squares: [Int], take forced: List<Move>, edit work: Int) -> Outlook? {
+  proved require every numbers: List<Int> {
+    if board.is_solved_by(numbers) { are_in(forced, numbers) }
+  }
+
+  claim every numbers: List<Int> {
+    if (old board).is_solved_by(numbers) { result is some(outlook) and outlook.board == old board }
+  }
+
   work += squares.size * cost_of_passing
   for square in squares {
     if not board.is_worth_a_look(square) { continue }
@@ -54,6 +62,10 @@ fn look(take board: Board, squares: [Int], take forced: List<Move>, edit work: I
 }
 
 fn forced_at(board: Board, square: Int, edit work: Int) -> List<Move>? {
+  claim every numbers: List<Int> {
+    if board.is_solved_by(numbers) { result is some(moves) and are_in(moves, numbers) }
+  }
+
   if board.cells[square] is some(digit) {
     work += digit * digit
     return choices.straits(board, Move { square, digit })

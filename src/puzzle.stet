@@ -16,15 +16,10 @@ pub type Puzzle {
   }
   // This grade's reasoning fills in every square, and each easier one's gets stuck.
   claim not solver.solve(@clues, @grade).cells.has(none)
-    or (@grade is :hard and not fully_supposed(@clues).board.cells.has(none))
+    or (@grade is :hard and not supposing.solve(solver.solve(@clues, :hard)).board.cells.has(none))
   claim every easier: Grade {
     if Int(easier) < Int(@grade) { solver.solve(@clues, easier).cells.has(none) }
   }
-
-// Where the solver's hard reasoning stops, this goes on with every supposition that it missed.
-pub spec fn fully_supposed(clues: Board) -> supposing.Progress {
-  supposing.solve(solver.solve(clues, :hard))
-}
 
 pub type Attempt = solved(Puzzle) | stuck(Board)
 
@@ -59,7 +54,18 @@ pub fn Puzzle.of(clues: Board) -> Puzzle? {
 
 // Returns a hard puzzle, if supposing has finished what the solver couldn't.
 pub fn Puzzle.supposed(clues: Board, worked: Board) -> Puzzle? {
-  proved require attempt(clues) is :stuck(_) and worked == fully_supposed(clues).board
+  proved require worked == supposing.solve(solver.solve(clues, :hard)).board
+  proved require every numbers: List<Int> {
+    if clues.is_solved_by(numbers) {
+      worked.is_solved_by(numbers)
+        and every grade: Grade { solver.solve(clues, grade).cells.has(none) }
+    }
+  }
+
+  claim if result is some(puzzle) { puzzle.clues == clues }
+  claim every numbers: List<Int> {
+    if result is none and clues.is_solved_by(numbers) { worked.cells.has(none) }
+  }
 
   Puzzle { clues, solution: try solution_on(worked, clues), grade: :hard }
 }

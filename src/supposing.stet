@@ -33,6 +33,10 @@ fn Supposer.is_spent(self) -> Bool { @work_limit is some(limit) and @work > limi
 
 // Goes round the squares until none of them tells any more. Returns none if there's no solution.
 fn Supposer.fill(edit self, board: Board) -> Board? {
+  claim every numbers: List<Int> {
+    if board.is_solved_by(numbers) { result is some(filled) and filled.is_solved_by(numbers) }
+  }
+
   var outlook = try Outlook.of(board, edit @work), square = 0, untried = board.cells.size
   while untried > 0 and not @is_spent() {
     if not outlook.forced.is_empty() {
@@ -54,8 +58,17 @@ fn Supposer.survivors(edit self, outlook: Outlook, square: Int) -> List<Move>? {
   claim if result is some(moves) { is_exhaustive(outlook.board, moves) }
 
   if not outlook.board.is_worth_a_look(square) { return none }
+  candidates = try choices.by_counting(outlook.board, square)
   var survivors = List<Move>()
-  for move in try choices.by_counting(outlook.board, square) {
+  for at, move in candidates {
+    invariant every numbers: List<Int> {
+      every i in 0..at {
+        if outlook.board.is_solved_by(numbers) and candidates[i].is_in(numbers) {
+          survivors.has(candidates[i])
+        }
+      }
+    }
+
     if not @leads_nowhere(outlook, move, max_chain, []) { survivors.push(move) }
     if survivors.size > 1 { return none }
   }

@@ -28,10 +28,10 @@ spec fn Verdict.is_true_of(self, clues: Board) -> Bool {
 
 pub fn Verdict.of(clues: Board) -> Verdict {
   claim result.is_true_of(clues)
+  claim if result is :too_hard(_) { solver.solve(clues, :hard).cells.has(none) }
   claim if result is :too_hard(_) {
-    solver.solve(clues, :hard).cells.has(none)
-      and puzzle.fully_supposed(clues).is_complete
-      and puzzle.fully_supposed(clues).board.cells.has(none)
+    progress = supposing.solve(solver.solve(clues, :hard))
+    progress.is_complete and progress.board.cells.has(none)
   }
 
   // Clues that a grade finishes are fit, however long a search of them would take.
