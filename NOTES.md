@@ -15,13 +15,14 @@
 9. A booklet's text, read back, gives the same puzzles, grades and keys, whatever its title.
 10. A title never changes which puzzles a booklet has, or their order, grades or keys.
 11. Whatever the title, the SVG opens in a browser, and shows it as words and never as markup.
+12. Unless it's `undecided`, a puzzle gets the same kind of verdict and the same grade however it's turned or mirrored.
 
 ## Other rules
 - A made puzzle's lakes have 1 to 9 squares, so that every number is one digit. Readers aren't told that and don't need it.
 - Every made puzzle hides at least one lake, and at most one for each 20 squares, rounded up, even on a tiny grid. Larger ones are preferred, and an easy puzzle's have one or two squares. Every other lake keeps a clue. A brought puzzle may hide any number, or none.
 - `--count` has no upper limit. A 7×7 puzzle takes about 25 KB of memory.
 - Puzzles are made independently, so on a small grid one may come up twice.
-- The forced moves that follow a hard puzzle's supposition need only easy or medium reasoning, and never a second supposition.
+- A forced move fills one square. A made hard puzzle only needs the chains of them that the quick solver finds, while a brought one may need any.
 - A puzzle's page doesn't say how many lakes are hidden.
 - Grades come easiest first, in whatever order they were asked for, and `--count` is for each grade.
 - A side is at most 30 squares, since smaller squares than that gives (6 mm) are too small to write in.

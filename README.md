@@ -18,6 +18,8 @@ The booklet is one SVG with a cover, the puzzles and the keys. Open it in a brow
 | medium | 9×9 | A lake would run out of room without some square, or only one number fits a gap of up to nine squares. |
 | hard | 11×11 | Suppose a number, and follow up to eight forced moves to a contradiction. |
 
+In full, the hard grade takes the ways that one lake can grow, or the numbers that fit one square of a gap of up to nine. If all but one fail, it writes that one. A supposition fails if up to eight easy or medium moves, anywhere and in any order, leave a lake without room, or such a square without a number.
+
 It exits with 1 if the grid is too small for the grade or the file can't be saved, with 2 for a wrong option, and with 102 if `--count` is so large that memory runs out.
 
 ## A title of your own
@@ -38,9 +40,11 @@ Spaces at either end are dropped, and what's left has to be 1 to 40 Unicode code
 | `no solution` | There's none, even with clueless lakes of any size. |
 | `more than one solution` | Two of them follow, with `or` between. A clue is needed where they differ. |
 | `too hard` | It has one solution, which follows, but the hard grade's reasoning doesn't finish it. |
-| `undecided` | No grade finishes it, and the search gave up. |
+| `undecided` | The search or the supposing gave up before it could tell. |
 
-**The search gives up after 30 million units of work,** which take about a second. Looking at a square costs 20 + n² + n³/20 units, where n is its number or 0, and a guess costs one for each square of the grid. There's no limit for 25 squares or fewer, where the slowest search that has been found took under a second. The grades are tried first, which has taken up to two seconds more on a 30×30.
+Unless it's `undecided`, a puzzle gets the same kind of verdict and the same grade however it's turned or mirrored.
+
+**The search gives up after 30 million units of work,** which take about a second. Looking at a square costs 20 + n² + n³/20 units, where n is its number or 0, and a guess costs one for each square of the grid. A quick solver tries the grades first, which has taken up to two seconds more on a 30×30. If that gets stuck, and the search doesn't show the puzzle to be unsound, every supposition is tried. **That gives up after 30 million units of its own,** which take about two seconds: 2 for each square that a move may affect, n² more for a lake of n, and 40 more for a square of a gap. Neither has a limit for 25 squares or fewer, where the slowest case that has been found for each took under a second.
 
 Without `--check`, the puzzles become a booklet with no seed, easiest grade first and otherwise in the order read. Sizes may be mixed. If any puzzle is unfit, there's no booklet, and the verdicts on those go to standard error.
 
@@ -52,11 +56,11 @@ The proofs rest on the rules as src/rules.stet words them. They don't show that 
 
 **Proved:**
 - No puzzle has a second solution, even with extra lakes of any size that contain no clue.
-- The verdicts `no solution`, `more than one solution` and `too hard` are never false, and a puzzle that's called fit has exactly one solution. That too allows for clueless lakes of any size. The count in `2 hidden` is only tested.
+- The verdicts `no solution`, `more than one solution` and `too hard` are never wrong about the solutions, and a puzzle that's called fit has exactly one. That too allows for clueless lakes of any size. The count in `2 hidden` is only tested.
 - A grid of 25 squares or fewer is never `undecided`.
 - Two squares are neighbors just when they share a side.
 - The lakes that are picked for a key to highlight are just those that have no clue.
-- The program's solver finishes a puzzle at its grade, and gets stuck at each easier one. It follows a supposition for at most eight moves. That it reasons as the table of grades says is only tested.
+- The program's reasoning finishes a puzzle at its grade, and gets stuck at each easier one. A puzzle is only `too hard` if the supposing ran to its end, and got stuck. The quick solver follows a supposition for at most eight moves. That the rest keeps to eight, and that it all reasons as the table of grades says, are only tested.
 - A made booklet has a puzzle for each grade and size on its list, in that order. Working out that list from the options is only tested.
 - Sorting brought puzzles puts the easiest first, and loses or adds none. That every fit puzzle gets that far, that those of one grade keep their order, and that an unfit one stops the booklet are only tested.
 - The places for puzzles and keys are at least 15 mm from a page's edges and don't overlap, and each has room above it for a caption. That every puzzle and key gets a place of its own is only tested, and so is the cover's layout.
@@ -70,7 +74,8 @@ The proofs rest on the rules as src/rules.stet words them. They don't show that 
 
 **Only tested:**
 - That the rules mean what the spec says. Small grids are compared with a model that tries every set of walls.
-- That the grades are those of the table. src/reader.tests is a model of someone who reasons by it. The easy and medium solvers have to fill in just what the model does, and it checks each forced move of a hard puzzle's suppositions.
+- That the grades are those of the table. src/reader.tests is a model of someone who reasons by it. The easy and medium solvers have to fill in just what the model does, and it checks each forced move of a made puzzle's suppositions. On grids of up to 25 squares it tries every chain of eight moves, and a verdict's grade, or `too hard`, has to be the model's.
+- That turning or mirroring a puzzle doesn't change its grade, and that a true clue never makes it harder.
 - That the maker finds a puzzle at all, and keeps to the limits in NOTES.md on the number and size of hidden lakes.
 - That a seed repeats, also on one core, and that a booklet's puzzles are independent of each other.
 - The options, the rules for a title, the plain text and saving, and that a booklet's text reads back as the same puzzles, grades and keys, whatever its title.
