@@ -543,3 +543,24 @@ test "a puzzle that needs eight forced moves is hard, and one that needs nine is
       == CommandResult { exit_code: 1, stdout }
   })
 }
+
+test "a puzzle that's joined to a booklet's last key is refused, and not lost" with scenarios {
+  with_tool(() => {
+    write_file(
+      "joined.txt",
+      printed("--text --seed 3 --width 4 --height 3 --count 1") + "1 2 2\n. . .\n",
+    )
+    outcome = run_command("--text --from joined.txt")
+    expect outcome.exit_code == 2 and outcome.stdout == ""
+    expect outcome.stderr.contains("joined.txt:33:") and outcome.stderr.contains("taken for a key")
+  })
+}
+
+test "a puzzle under a heading that starts with Key is refused, and not lost" with scenarios {
+  with_tool(() => {
+    write_file("mine.txt", "2 .\n\nKey West special\n3 . .\n")
+    outcome = run_command("--check --from mine.txt")
+    expect outcome.exit_code == 2 and outcome.stdout == ""
+    expect outcome.stderr.contains("mine.txt:4:") and outcome.stderr.contains("taken for a key")
+  })
+}
