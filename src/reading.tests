@@ -67,3 +67,17 @@ test "a side may be 30 squares, and no more" {
 test "any bytes are read, or refused at one of their lines" (text: List<u8>) {
   _ = puzzles(text) catch e { expect 1 <= e.line <= text.lines().size }
 }
+
+// Returns every file of that many lines, each of which is one of these kinds.
+fn files_of(line_count: Int) -> List<Text> {
+  if line_count == 0 { return [""] }
+  kinds = ["", "Puzzle 2", "Key 2", "Key West special", "1 2 2", "1  2* 2*", "3 . .", "2 2\t."]
+  files_of(line_count - 1).flat_map(start => kinds.map(line => "{start}{line}\n"))
+}
+
+test "every blank square is in a puzzle that's read, unless the file is refused" {
+  for text in files_of(each(1..=5)) {
+    listings = puzzles(text) catch _ { continue }
+    expect listings.sum(found => found.clues.cells.count(cell => cell is none)) == text.count(".")
+  }
+}
