@@ -33,6 +33,7 @@
 - Neither the cover's map nor its example is the solution of one of the booklet's puzzles. The example is always the same 4×4 puzzle, unless that rules it out.
 - Booklets of brought puzzles have the map of seed 0, unless that's ruled out in the same way. If they rule out ten examples in a row, theirs is 5×5.
 - A heading starts in a line's first column. A line of only spaces and tabs is blank, and a blank line after a `Key` heading makes the next grid a puzzle. Headings and keys needn't be UTF-8, and a byte order mark is ignored.
+- A grid with no `.` square can't be told from a key, so directly under one it's skipped without a word.
 - Every file is read before any puzzle is judged, and only the first mistake is reported. A grid that's too tall is reported at its 31st row.
 - Standard input can be read once, so a second `--from -` has no puzzle.
 - When unfit puzzles stop a booklet, their verdicts on standard error are just as `--check` prints them, with their solutions.

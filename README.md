@@ -30,7 +30,7 @@ Spaces at either end are dropped, and what's left has to be 1 to 40 Unicode code
 
 ## Puzzles that you bring
 
-`--from FILE` reads puzzles as `--text` writes them, and `-` is standard input. A square is `.` or a digit from 1 to 9, set apart by spaces or tabs. A blank line ends a grid, and so does a heading, which starts with `Lakes`, `Puzzle` or `Key`. A grid directly under `Key` is skipped, and grades and keys are worked out afresh. A booklet's own title is skipped too, so long as `Puzzle 1` still follows it and `Key 1` is still there. Otherwise, delete the title's line.
+`--from FILE` reads puzzles as `--text` writes them, and `-` is standard input. A square is `.` or a digit from 1 to 9, set apart by spaces or tabs. A blank line ends a grid, and so does a heading, which starts with `Lakes`, `Puzzle` or `Key`. A grid directly under `Key` is skipped, and grades and keys are worked out afresh. Keys have no blanks, so a `.` square there is a bad row. When you join files, put a blank line between them. A booklet's own title is skipped too, so long as `Puzzle 1` still follows it and `Key 1` is still there. Otherwise, delete the title's line.
 
 `--check` prints `FILE:LINE: VERDICT` for each puzzle:
 

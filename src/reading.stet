@@ -14,6 +14,7 @@ pub table Mistake | message: Str {
   bad_square      | "a square has to be . or one digit from 1 to 9"
   uneven          | "this row isn't as long as its grid's first"
   too_large       | "a grid's side can't be over 30 squares"
+  blank_in_key    | "this grid was taken for a key, since it's under a Key heading, but has a blank"
 }
 
 pub data BadRow { line: Int, mistake: Mistake }
@@ -25,7 +26,14 @@ pub fn puzzles(text: [u8]) -> List<Listing> {
   for run in lines.chunks_by(line => is_row(line)) {
     is_key = start > 0 and lines[start - 1].starts_with("Key")
     is_title = start == 0 and starts_with_title(lines)
-    if is_row(run[0]) and not is_key and not is_title { listings.push(listing(run, start + 1)) }
+    if is_key {
+      if run.find_where(row => has_blank_square(row)) is some(at) {
+        fail BadRow { line: start + 1 + at, mistake: :blank_in_key }
+      }
+    } else if is_row(run[0]) and not is_title {
+      listings.push(listing(run, start + 1))
+    }
+
     start += run.size
   }
 
@@ -42,6 +50,8 @@ fn starts_with_title(lines: [[u8]]) -> Bool {
 }
 
 fn is_blank(line: [u8]) -> Bool { line.trim_chars(spaces).is_empty() }
+
+fn has_blank_square(line: [u8]) -> Bool { squares(line).any(word => word == ".") }
 
 fn is_row(line: [u8]) -> Bool {
   not is_blank(line) and not headings.any(word => line.starts_with(word))

@@ -11,10 +11,16 @@ test "a blank line or a heading ends a grid" {
   expect puzzles(text) == [at(2, "1. .9"), at(6, "3.."), at(8, ". 2")]
 }
 
-test "only a grid directly under a Key heading is skipped, and it isn't read" {
+test "only a grid directly under a Key heading is skipped, and its numbers aren't read" {
   expect puzzles("Key 1\n9* x\n1\n\n2 .\nKeys\n?\nPuzzle\n1") == [at(5, "2."), at(9, "1")]
   expect puzzles("Key 1\n\n2 .\nKey 2\nPuzzle 2\n1") == [at(3, "2."), at(6, "1")]
   expect puzzles(concat(["Puzzle ", [0xe9], "\n1\nKey\n", [0xff]])) == [at(2, "1")]
+}
+
+test "a key's first row with a blank square is a bad one" {
+  expect puzzles("Key 1\n1. ..\n2\t.\r\n. .\n\nx") fails BadRow { line: 3, mistake: :blank_in_key }
+  expect puzzles("x\nKey 1\n.") fails BadRow { line: 1, mistake: :bad_square }
+  expect puzzles("Key . 1\nPuzzle . 2\n1") == [at(3, "1")]
 }
 
 test "a booklet's first line is its title, whatever it says" {
