@@ -564,3 +564,69 @@ test "a puzzle under a heading that starts with Key is refused, and not lost" wi
     expect outcome.stderr.contains("mine.txt:4:") and outcome.stderr.contains("taken for a key")
   })
 }
+
+test "puzzles can be picked from a titled booklet" with scenarios {
+  with_tool(() => {
+    write_file(
+      "picked.txt",
+      """
+        3 . .
+
+        June, Vol. 2, seed 3
+
+
+        Puzzle 2, medium
+        .  2  4  .
+        4  .  .  2
+        1  .  .  1
+
+        Puzzle 3, hard
+        7  1  .  7
+        .  .  .  .
+        .  .  7  2
+
+        """,
+    )
+    expect printed("--from picked.txt --text") == """
+      Lakes of the Right Size
+
+      Puzzle 1, easy
+      3  .  .
+
+      Puzzle 2, medium
+      .  2  4  .
+      4  .  .  2
+      1  .  .  1
+
+      Puzzle 3, hard
+      7  1  .  7
+      .  .  .  .
+      .  .  7  2
+
+      Key 1
+      3  3  3
+
+      Key 2
+      2  2  4  2
+      4  4  4  2
+      1  2* 2* 1
+
+      Key 3
+      7  1  7  7
+      7  7  7  2
+      2* 2* 7  2
+
+      """
+  })
+}
+
+test "a title that looks like a row is skipped, and puzzles of one row aren't" with scenarios {
+  with_tool(() => {
+    write_file(
+      "rows.txt",
+      "1 2 2\n\nPuzzle 1, easy\n1\n\nPuzzle 2, easy\n2 .\n\n3 . .\n\nPuzzle 4, easy\n4 . . .\n\n2 2 1\n",
+    )
+    expect printed("--check --from rows.txt")
+      == [4, 7, 9, 12, 14].map(line => "rows.txt:{line}: easy, 0 hidden\n").join("")
+  })
+}
