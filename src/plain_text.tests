@@ -70,3 +70,31 @@ test "each solution's columns are one wider than its own longest entry" {
   expect describe(lake, blank).lines()[1] == List.filled(10, "100*").join(" ")
   expect describe(:undecided, blank) == "undecided\n"
 }
+
+// Deletes some of a booklet's puzzles and keys, and puts what's left after another file's text.
+fn reads_back_in_part(typed: Str, seed: Int?) {
+  puzzles = [samples.puzzle("1"), samples.puzzle("3.."), samples.puzzle("1. ..")]
+  parts = render(Booklet { title: title.read(typed), seed, puzzles }).split_text("\n\n").list()
+  for (earlier, count) in [("", 0), ("\n", 0), ("2 .\n\n", 1), ("Key 9\n1\n \n", 0)] {
+    for kept in 1..64 {
+      picked = [0, 1, 2].filter(at => (kept >> at) & 1 == 1)
+      if picked.is_empty() { continue }
+      sections =
+        [0, 1, 2, 3, 4, 5].filter(at => (kept >> at) & 1 == 1).map(at => "{parts[at + 1]}\n")
+      text = "{earlier}{parts[0]}\n\n{sections.join("\n")}"
+      expect reading.puzzles(text)[count..].map(found => found.clues)
+        == picked.map(at => puzzles[at].clues)
+    }
+  }
+}
+
+test "any of a booklet's puzzles can be picked, under a title that's like a row or a heading" {
+  typed = each("June", "1", "1 2 2", "Vol. 2 ...", "Key 1", "Puzzle 1, hard", "\u{feff}")
+  reads_back_in_part(typed, each(none, some(7)))
+}
+
+test "they can be picked under any title that has no dot on its own" (typed: Text, seed: Int?) {
+  if not typed.split(' ').has(".") {
+    reads_back_in_part(typed, seed) catch title.BadTitle(_) {}
+  }
+}
