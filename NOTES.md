@@ -1,7 +1,7 @@
 # Notes
 
 ## Open questions about the spec
-- Should a title that looks like a row of squares, such as `7` or `1 2 3`, be allowed with `--from` and `--text`? Its booklet can't be told from one whose title line was replaced by a one-row puzzle. For now it's allowed, and rule 9 decides that the line is a title.
+None.
 
 ## Rules that must always hold
 1. Every square belongs to a lake whose area equals its number.
@@ -38,7 +38,7 @@
 - Standard input can be read once, so a second `--from -` has no puzzle.
 - When unfit puzzles stop a booklet, their verdicts on standard error are just as `--check` prints them, with their solutions.
 - Brought puzzles of mixed sizes stay in their order, on as few pages as that allows.
-- A file's first line is a title, whatever it says, if a blank line and a `Puzzle 1,` heading follow it and the file has a `Key 1` line. A title that's read isn't kept for the new booklet.
+- A title may look like a row of squares. A file is a whole booklet if its first line is followed by one blank line and a `Puzzle 1,` heading that isn't itself a title, and it has a `Key 1` line. A title that's read isn't kept for the new booklet.
 - Only plain spaces (U+0020) are dropped from a title's ends, so a tab there is refused. The control characters are Unicode's (Cc), and its line and paragraph separators. Joiners and direction marks are allowed.
 - `--title` takes the next argument, even one that starts with a dash.
 - Spaces in a row are kept on the cover and in the footers, though a browser's tab shows them as one. U+FFFE and U+FFFF, which XML forbids, become U+FFFD in the SVG.

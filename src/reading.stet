@@ -25,7 +25,7 @@ pub fn puzzles(text: [u8]) -> List<Listing> {
   var listings = List<Listing>(), start = 0
   for run in lines.chunks_by(line => is_row(line)) {
     is_key = start > 0 and lines[start - 1].starts_with("Key")
-    is_title = start == 0 and starts_with_title(lines)
+    is_title = (start == 0 and is_whole_booklet(lines)) or stands_as_title(lines, start)
     if is_key {
       if run.find_where(row => has_blank_square(row)) is some(at) {
         fail BadRow { line: start + 1 + at, mistake: :blank_in_key }
@@ -40,13 +40,23 @@ pub fn puzzles(text: [u8]) -> List<Listing> {
   listings
 }
 
-// A title may say anything, even "3 . .", so it's known by the booklet that follows it. In any
-// other file, the first line may be a puzzle, or one with a mistake, and mustn't be skipped.
-fn starts_with_title(lines: [[u8]]) -> Bool {
+// A whole booklet's first line is its title, even if that's "3 . .".
+fn is_whole_booklet(lines: [[u8]]) -> Bool {
   lines is [_, gap, heading, ..]
     and is_blank(gap)
     and heading.starts_with("Puzzle 1,")
+    and not stands_as_title(lines, 2)
     and lines.any(line => line.trim_chars(spaces) == "Key 1")
+}
+
+// Anywhere else, a line with a blank square may be a puzzle, and mustn't be skipped.
+fn stands_as_title(lines: [[u8]], at: Int) -> Bool {
+  below = lines[at + 1..]
+  gap = below.find_where(line => not is_blank(line)) else return false
+  (at == 0 or is_blank(lines[at - 1]))
+    and gap > 0
+    and below[gap].starts_with("Puzzle")
+    and not has_blank_square(lines[at])
 }
 
 fn is_blank(line: [u8]) -> Bool { line.trim_chars(spaces).is_empty() }

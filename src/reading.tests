@@ -29,11 +29,30 @@ test "a booklet's first line is its title, whatever it says" {
   expect puzzles(text) == [at(4, "2.")]
 }
 
-test "the first line of any other file is still a row" {
+test "a line that stands alone before a Puzzle heading is a title" {
+  expect puzzles("2 .\n \n1 2 2\n\n\t\nPuzzles\n1\n\nNo. 2\n\nPuzzle\n1")
+    == [at(1, "2."), at(7, "1"), at(12, "1")]
+}
+
+test "a line is a row if it lacks any of a title's marks" {
+  text = each(
+    "Lakes\n1\n\nPuzzle",
+    "\n1\nPuzzle",
+    "\n1\n\nKey",
+    "\n1\n\nLakes\n\nPuzzle",
+    "\n1\n\n",
+    "\n1\n1\n\nPuzzle",
+    "\n1\t.\n\nPuzzle",
+  )
+  expect puzzles(text).map(found => found.line) == [2]
+}
+
+test "the first line of any other file is still a row, if it has a blank square" {
   rest = each(
     "\nPuzzle 1, easy\n2 .\n",
     "\nPuzzle 2, easy\n2 .\n\nKey 1\n3 3 3\n",
     "\nPuzzle 10, easy\n2 .\n\nKey 1\n3 3 3\n",
+    "\nPuzzle 1, a title\n\nPuzzle 1, easy\n2 .\n\nKey 1\n2 2\n",
     "Puzzle 1, easy\n2 .\n\nKey 1\n2 2\n",
     ". . .\nPuzzle 1, easy\n2 .\n\nKey 1\n2 2\n",
   )
