@@ -737,3 +737,37 @@ test "puzzles that share a solution stay in the booklet" with scenarios {
       == CommandResult { exit_code: 0, stdout, stderr }
   })
 }
+
+// `answer` is a fit puzzle's solution, written so that its shape shows.
+table Brought | rows: Str  | answer: Str? {
+  left        | "3 . ."    | "333"
+  middle      | ". 3 ."    | "333"
+  column      | "3\n.\n."  | "3/3/3"
+  other       | "1 2 ."    | "122"
+  row         | "4 . . ."  | "4444"
+  square      | "4 .\n. 4" | "44/44"
+  unfit       | ". 2 ."    | none
+}
+
+test "each fit puzzle names the earliest with its solution, whatever else is brought" (
+  brought: List<Brought>,
+  check: Bool,
+) with scenarios {
+  var input = "1\n\n", lines = List<Int>(), expected = List<Text>()
+  for at, grid in brought {
+    lines.push(input.count("\n") + 1)
+    input.add("{grid.rows}\n\n")
+    first = brought[..at].find_where(other => other.answer == grid.answer) else continue
+    if grid.answer is not none {
+      expected.push("-:{lines[at]}: same solution as -:{lines[first]}")
+    }
+  }
+
+  with_tool(() => {
+    outcome = run_command("--from - {if check { "--check" } else { "--text" }}", input)
+    expect outcome.stderr.lines().filter(line => line.contains("same")).map(line => "{line}")
+      == expected
+    expect outcome.exit_code == if brought.has(:unfit) { 1 } else { 0 }
+    expect not outcome.stdout.contains("same")
+  })
+}
