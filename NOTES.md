@@ -36,7 +36,8 @@ None.
 - A grid with no `.` square can't be told from a key, so directly under one it's skipped without a word.
 - Every file is read before any puzzle is judged, and only the first mistake is reported. A grid that's too tall is reported at its 31st row.
 - Standard input can be read once, so a second `--from -` has no puzzle.
-- When unfit puzzles stop a booklet, their verdicts on standard error are just as `--check` prints them, with their solutions.
+- When unfit puzzles stop a booklet, their verdicts on standard error are just as `--check` prints them, with their solutions. Warnings about the same solution come first.
+- A solution that's turned or mirrored doesn't count as the same one.
 - Brought puzzles of mixed sizes stay in their order, on as few pages as that allows.
 - A title may look like a row of squares. A file is a whole booklet if its first line is followed by one blank line and a `Puzzle 1,` heading that isn't itself a title, and it has a `Key 1` line. A title that's read isn't kept for the new booklet.
 - Only plain spaces (U+0020) are dropped from a title's ends, so a tab there is refused. The control characters are Unicode's (Cc), and its line and paragraph separators. Joiners and direction marks are allowed.

@@ -80,6 +80,8 @@ fn main() -> u8 {
 fn check_or_set(options: Options, title: Title) -> u8 {
   entries = brought.read(options.from) catch e { return io.report(2, "lakes: {e}") }
   verdicts = cores.map(entries, entry => Verdict.of(entry.clues))
+  warn_of_same_solutions(entries, verdicts)
+
   var puzzles = List<Puzzle>(), report = ""
   for at, verdict in verdicts {
     if verdict is :fit(fit) { puzzles.push(fit) }
@@ -100,6 +102,18 @@ fn check_or_set(options: Options, title: Title) -> u8 {
   if are_all_fit { return publish(Booklet.of(puzzles), title, options) }
   io.print_error(report.trim_end())
   1
+}
+
+// One such puzzle gives the other away.
+fn warn_of_same_solutions(entries: [brought.Entry], verdicts: [Verdict]) {
+  var earliest = Map<(Side, List<Int>), Int>()  // By width and solution, which settle the height.
+  for at, verdict in verdicts {
+    :fit(fit) = verdict else continue
+    first = earliest.get_or_insert((fit.clues.grid.width, fit.solution), at)
+    if first != at {
+      io.print_error("{entries[at].place}: same solution as {entries[first].place}")
+    }
+  }
 }
 
 spec fn is_retitled(shown: Booklet, made: Booklet, title: Title) -> Bool {
