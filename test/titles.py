@@ -62,6 +62,7 @@ if not browser:
 fitting = ["1", "Lakes of the Right Size", "Puzzles for June", "Åland, Öland, Småland", "Озёра для Маши", "No.   7"]
 markup = ['Lakes & <Ponds>, "Vol. 2"', "</title></text><script>x()</script>", "<!-- ]]> &amp; &#60; '", "\uffff"]
 long = ["Lakes of Åland, Öland and Småland, no. 7", "W" + " " * 38 + "W", "W" * 12, "A\u030a" * 20]
+long += ["\u1f2a" * 14, "Ὦ Ἥλιε, Ὦ Ἥρα, Ὦ Ἕλληνες"]
 long += [pair * count for pair in ["f’", "Ra", "O-", "“V", "jW", "Wď"] for count in (8, 20)]
 blocks = [(0x21, 0x7F), (0xA1, 0x180), (0x391, 0x3A2), (0x3A3, 0x3CF), (0x400, 0x460)]
 letters = [chr(code) for block in blocks for code in range(*block)] + list("ΈΉΊΎƠỚệǣ–—’“…€湖🎂")
