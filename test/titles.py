@@ -7,6 +7,7 @@ import re
 import shutil
 import subprocess
 import sys
+import unicodedata
 from pathlib import Path
 
 # Each booklet is measured in its own fonts, and in the wide ones that a browser may fall back on.
@@ -59,7 +60,7 @@ if not browser:
     Path(os.environ["SKIP_FILE"]).write_text("chromium isn't installed")
     sys.exit()
 
-fitting = ["1", "Lakes of the Right Size", "Puzzles for June", "Åland, Öland, Småland", "Озёра для Маши", "No.   7"]
+fitting = ["1", "Lakes of the Right Size", "Puzzles for June", "Åland, Öland, Småland", "Озёра для Маши", "No.   7", "Ἥρα"]
 markup = ['Lakes & <Ponds>, "Vol. 2"', "</title></text><script>x()</script>", "<!-- ]]> &amp; &#60; '", "\uffff"]
 long = ["Lakes of Åland, Öland and Småland, no. 7", "W" + " " * 38 + "W", "W" * 12, "A\u030a" * 20]
 long += ["\u1f2a" * 14, "Ὦ Ἥλιε, Ὦ Ἥρα, Ὦ Ἕλληνες"]
@@ -67,7 +68,13 @@ long += [pair * count for pair in ["f’", "Ra", "O-", "“V", "jW", "Wď"] for 
 blocks = [(0x21, 0x7F), (0xA1, 0x180), (0x391, 0x3A2), (0x3A3, 0x3CF), (0x400, 0x460)]
 letters = [chr(code) for block in blocks for code in range(*block)] + list("ΈΉΊΎƠỚệǣ–—’“…€湖🎂")
 
-for title, seen in measure(browser, fitting + markup + long + [letter * 40 for letter in letters]):
+# Every Greek capital that has marks, typed as one character and as several.
+greek = [chr(code) for code in [*range(0x386, 0x3AC), *range(0x1F00, 0x2000)] if chr(code).istitle()]
+marked = [letter for letter in greek if unicodedata.decomposition(letter)]
+long += [unicodedata.normalize("NFD", letter) * 10 for letter in marked]
+letters += marked
+
+for title, seen in measure(browser, fitting + markup + [letter * 40 for letter in letters] + long):
     cover, footer, number = seen["title"], seen["footer"], seen["number"]
     words = title.replace("\uffff", "\ufffd")
     assert set(seen["tags"]) == {"svg", "title", "style", "rect", "path", "g", "text"}, seen
