@@ -43,5 +43,5 @@ None.
 - Only plain spaces (U+0020) are dropped from a title's ends, so a tab there is refused. The control characters are Unicode's (Cc), and its line and paragraph separators. Joiners and direction marks are allowed.
 - `--title` takes the next argument, even one that starts with a dash.
 - Spaces in a row are kept on the cover and in the footers, though a browser's tab shows them as one. U+FFFE and U+FFFF, which XML forbids, become U+FFFD in the SVG.
-- The browser chooses the font, so a title fits if it would in the widest likely one, DejaVu Serif. That's about 23 ordinary letters. Emoji, and scripts other than Latin, Greek, Cyrillic and the East Asian ones, are allowed 1.3 times the type's size for each character. The few signs that are wider still, such as `⸻`, can run into the margin.
+- The browser chooses the font, so a title fits if it would in the widest likely one, DejaVu Serif. That's about 23 ordinary letters. Emoji, and scripts other than Latin, Greek, Cyrillic and the East Asian ones, are allowed 1.3 times the type's size for each character. A Greek capital with a breathing or a grave accent is allowed 0.36 more than a plain one.
 - A footer that might reach the page number gets smaller type too.

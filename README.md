@@ -24,7 +24,7 @@ It exits with 1 if the grid is too small for the grade or the file can't be save
 
 ## A title of your own
 
-`--title TEXT` takes the place of "Lakes of the Right Size" on the cover, in the footers, on the browser's tab and in the first line of `--text`. Any seed still follows it. It works with `--from` and `--out`, and never changes the puzzles. A long title gets smaller type, so that it stays on one line and 15 mm from the cover's edges.
+`--title TEXT` takes the place of "Lakes of the Right Size" on the cover, in the footers, on the browser's tab and in the first line of `--text`. Any seed still follows it. It works with `--from` and `--out`, and never changes the puzzles. A long title gets smaller type, so that it stays on one line and 15 mm from the cover's edges. The browser picks the font, so a title's width is only estimated. Some scripts, such as Arabic and Hebrew, come out smaller than they need, and a few very wide signs, such as `‱` and `⸻`, can leave the page.
 
 Spaces at either end are dropped, and what's left has to be 1 to 40 Unicode code points, which are shown as typed. It exits with 2, and prints and saves nothing, if the title is empty, too long or not UTF-8, if it has a control character such as a tab or a line break, or with `--check`.
 
@@ -74,7 +74,7 @@ The proofs rest on the rules as src/rules.stet words them. They don't show that 
 - Sorting brought puzzles puts the easiest first, and loses or adds none. That every fit puzzle gets that far, that those of one grade keep their order, and that an unfit one stops the booklet are only tested.
 - The places for puzzles and keys are at least 15 mm from a page's edges and don't overlap, and each has room above it for a caption. That every puzzle and key gets a place of its own is only tested, and so is the cover's layout.
 - Putting a title on a booklet changes neither its seed nor its puzzles, with their order, grades and solutions. That the title has no say in making them is only tested.
-- A title or a footer gets the largest type, up to the usual size, at which an estimate of its width fits the room that it's given. That it really fits isn't proved, and the estimate can be too low or too high (see REVIEWS.md).
+- A title or a footer gets the largest type, up to the usual size, at which an estimate of its width fits the room that it's given. That it really fits isn't proved, and the estimate can be too low or too high.
 
 **Checked on every run.** The program throws away what fails one of these checks, and is proved to let none of it through:
 - A solution keeps the clues, every square is in a lake whose area equals its number, and equal lakes never share a side. That goes for those in a verdict too, and its two solutions differ.
@@ -91,5 +91,5 @@ The proofs rest on the rules as src/rules.stet words them. They don't show that 
 - That the search ends in good time, and seldom gives up. test/verdicts.py drops or changes a clue in made puzzles of the usual sizes, and allows one in twenty to be undecided. In a trial of 2,400, none was. It also checks verdicts on 5×5 grids with a search of its own.
 - That mixed sizes share pages well, so that a 30×30 among twelve 7×7s adds at most four.
 - That the pages show the right clues, numbers, shores and gold lakes, and that nothing is covered, cut off or too small. test/read_back.py reads them out of the SVG, and solves the smaller puzzles with a search of its own. test/largest.py reads back 30×30 grids, and test/brought.py mixed sizes. They use no browser: test/paper.py works out what ends up on top, and estimates how wide a line of text is.
-- That a title is shown as words and never as markup, and keeps clear of the cover's margins and the page numbers. test/titles.py measures about 500 titles in Chromium, mostly in Latin, modern Greek and Cyrillic letters, in the usual fonts and in DejaVu, and is skipped if Chromium isn't installed. Georgia and East Asian fonts haven't been measured, since they weren't at hand.
+- That a title is shown as words and never as markup, and keeps clear of the cover's margins and the page numbers. test/titles.py measures about 700 titles in Chromium, mostly in Latin, modern Greek and Cyrillic letters and Greek capitals with marks, in the usual fonts and in DejaVu, and is skipped if Chromium isn't installed. Georgia and East Asian fonts haven't been measured, since they weren't at hand.
 - That each page is printed in place on a sheet of its own. test/printed.py prints 151 pages in Chromium, and is skipped if that isn't installed. No other browser has been tried, and no real printer.

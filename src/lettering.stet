@@ -38,6 +38,10 @@ const last_common_letter = '\u{17f}'
 const rare_accent_width = 3
 const east_asian_width = 100
 
+// A Greek capital's breathings and grave accent stand beside it, and not above.
+const side_marks = "\u{300}\u{313}\u{314}"
+const side_marks_width = 36
+
 // This is enough for an emoji, which is wider than a W.
 const other_width = 130
 
@@ -73,8 +77,12 @@ fn letter_width(letter: Char) -> Int {
   if listed_width(letter) is some(listed) { return listed }
   if unicode.is_letter(letter) and unicode.char_width(letter) == 2 { return east_asian_width }
 
-  plain = unicode.nfd("{letter}").char_list()[0]
-  listed = listed_width(plain) else return other_width
+  parts = unicode.nfd("{letter}").char_list()
+  listed = listed_width(parts[0]) else return other_width
+  if parts[0] is 'Α'..='Ω' and parts.any(part => side_marks.contains("{part}")) {
+    return listed + side_marks_width
+  }
+
   if letter <= last_common_letter { listed } else { listed + rare_accent_width }
 }
 

@@ -16,6 +16,11 @@ test "an accent adds little, however it's typed" {
   expect width("A\u{30a}") == width("Å")
 }
 
+test "marks need more room only where they stand beside a Greek capital" {
+  expect width(each("Ἢ", "Ἡ", "Ὴ", "ᾚ", "Η\u{313}\u{300}")) >= width("Η") + 34
+  expect width("ῌ") == width("Η") + 3 and width("ἢ") == width("η") + 3 and width("È") == width("E")
+}
+
 test "a letter that overhangs needs more room at either end" {
   expect width("jet") > width("ejt") and width("elf") > width("efl")
 }
