@@ -49,6 +49,11 @@ pub fn attempt(clues: Board) -> Attempt {
 }
 
 pub fn Puzzle.of(clues: Board) -> Puzzle? {
+  claim if result is some(puzzle) { puzzle.clues == clues }
+  claim every numbers: List<Int> {
+    if result is none and clues.is_solved_by(numbers) { solver.solve(clues, :hard).cells.has(none) }
+  }
+
   if attempt(clues) is :solved(puzzle) { puzzle } else { none }
 }
 
