@@ -87,7 +87,7 @@ The proofs rest on the rules as src/rules.stet words them. They don't show that 
 - That turning or mirroring a puzzle doesn't change its grade, and that a true clue never makes it harder.
 - That the maker finds a puzzle at all, and keeps to the limits in NOTES.md on the number and size of hidden lakes.
 - That a seed repeats, also on one core, and that a booklet's puzzles are independent of each other.
-- The options, the rules for a title, the warning about the same solution, the plain text and saving, and that a booklet's text reads back as the same puzzles, grades and keys, whatever its title. That puzzles can be picked from it, and that no grid with a blank square is skipped without a word.
+- The options, the rules for a title, the warning about the same solution, the plain text and saving, and that a booklet's text reads back as the same puzzles, grades and keys, whatever its title. That puzzles can be picked from it, and that no row with a blank square is skipped without a word, unless it's a whole booklet's title.
 - That the search ends in good time, and seldom gives up. test/verdicts.py drops or changes a clue in made puzzles of the usual sizes, and allows one in twenty to be undecided. In a trial of 2,400, none was. It also checks verdicts on 5×5 grids with a search of its own.
 - That mixed sizes share pages well, so that a 30×30 among twelve 7×7s adds at most four.
 - That the pages show the right clues, numbers, shores and gold lakes, and that nothing is covered, cut off or too small. test/read_back.py reads them out of the SVG, and solves the smaller puzzles with a search of its own. test/largest.py reads back 30×30 grids, and test/brought.py mixed sizes. They use no browser: test/paper.py works out what ends up on top, and estimates how wide a line of text is.
