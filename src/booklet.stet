@@ -1,10 +1,10 @@
 // A set of puzzles that one seed makes, or that someone brought.
 import cores
 import random
+import ./grade { Grade }
 import ./grid { Grid, Side }
 import ./maker
 import ./puzzle { Puzzle }
-import ./solver { Grade }
 import ./title { Title, usual_title }
 
 // What one puzzle should be like.

@@ -4,11 +4,11 @@ import io
 import system
 import ./booklet { Booklet, Plan }
 import ./brought
+import ./grade { Grade }
 import ./grid { Side }
 import ./pages
 import ./plain_text
 import ./puzzle { Puzzle }
-import ./solver { Grade }
 import ./title { Title, usual_title }
 import ./verdict { Verdict }
 

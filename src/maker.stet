@@ -2,10 +2,11 @@
 import random { Rng }
 import ./board { Board }
 import ./divide
+import ./grade { Grade }
 import ./grid { Grid }
 import ./puzzle { Puzzle }
+import ./quick_solver
 import ./rules { Digit }
-import ./solver { Grade }
 
 // A grid may be too small for a grade, so the search has to end somewhere.
 const max_attempts = 1000
@@ -94,7 +95,7 @@ fn Draft.try_erase(edit self, squares: [Int]) -> Bool {
 
   nearby = trial.grid.flood(squares[0], nearby_squares, _ => true)
   while squares.any(square => trial.is_blank(square)) {
-    if not solver.advance(edit trial, nearby, @grade) { return false }
+    if not quick_solver.advance(edit trial, nearby, @grade) { return false }
   }
 
   for square in squares { @clues.erase(square) }

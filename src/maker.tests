@@ -22,8 +22,8 @@ test "the model finds just one solution to a small puzzle" {
 test "a puzzle needs its grade's reasoning, and no more" {
   grade = each(Grade.all)
   clues = made(Grid(7, 6), grade, each(0..3)).clues
-  expect not solver.solve(clues, grade).cells.has(none)
-  if grade.easier is some(easier) { expect solver.solve(clues, easier).cells.has(none) }
+  expect not quick_solver.solve(clues, grade).cells.has(none)
+  if grade.easier is some(easier) { expect quick_solver.solve(clues, easier).cells.has(none) }
 
   sheet = reader.sheet_of(clues)
   expect sheet.worked(:easy).cells.has(0) == (grade != :easy)

@@ -3,10 +3,10 @@ import markup
 import ./booklet { Booklet }
 import ./cover
 import ./drawing { Frame, ink }
+import ./grade { Grade }
 import ./layout { body, page_height, page_width }
 import ./lettering
 import ./puzzle { Puzzle }
-import ./solver { Grade }
 
 // A4 in whole pixels. A browser cuts a picture into sheets at whole pixels, so pages of exactly
 // 297 mm would slip a little further off each sheet.

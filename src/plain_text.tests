@@ -1,10 +1,10 @@
 import random
+import ./grade { Grade }
 import ./grid { Grid, Side }
 import ./maker
 import ./puzzle { Puzzle }
 import ./reading
 import ./samples
-import ./solver { Grade }
 import ./title
 
 test "the puzzles come before the keys, which star the hidden lakes" {

@@ -1,8 +1,9 @@
 // A puzzle that's fit to print.
 import ./board { Board }
+import ./full_solver
+import ./grade { Grade }
+import ./quick_solver
 import ./rules
-import ./solver { Grade }
-import ./supposing
 
 pub type Puzzle {
   pub readonly clues: Board,
@@ -15,10 +16,11 @@ pub type Puzzle {
     if @clues.is_solved_by(other) { other == @solution }
   }
   // This grade's reasoning fills in every square, and each easier one's gets stuck.
-  claim not solver.solve(@clues, @grade).cells.has(none)
-    or (@grade is :hard and not supposing.solve(solver.solve(@clues, :hard)).board.cells.has(none))
+  claim not quick_solver.solve(@clues, @grade).cells.has(none)
+    or (@grade is :hard
+      and not full_solver.solve(quick_solver.solve(@clues, :hard)).board.cells.has(none))
   claim every easier: Grade {
-    if Int(easier) < Int(@grade) { solver.solve(@clues, easier).cells.has(none) }
+    if Int(easier) < Int(@grade) { quick_solver.solve(@clues, easier).cells.has(none) }
   }
 
 pub type Attempt = solved(Puzzle) | stuck(Board)
@@ -27,19 +29,19 @@ pub type Attempt = solved(Puzzle) | stuck(Board)
 // none, this returns how far it got.
 pub fn attempt(clues: Board) -> Attempt {
   claim if result is :solved(puzzle) {
-    puzzle.clues == clues and not solver.solve(clues, puzzle.grade).cells.has(none)
+    puzzle.clues == clues and not quick_solver.solve(clues, puzzle.grade).cells.has(none)
   }
 
-  claim if result is :stuck(worked) { worked == solver.solve(clues, :hard) }
+  claim if result is :stuck(worked) { worked == quick_solver.solve(clues, :hard) }
   claim every numbers: List<Int> {
     if result is :stuck(_) and clues.is_solved_by(numbers) {
-      every grade: Grade { solver.solve(clues, grade).cells.has(none) }
+      every grade: Grade { quick_solver.solve(clues, grade).cells.has(none) }
     }
   }
 
   var worked = copy clues
   for grade in Grade.all {
-    worked = solver.solve(clues, grade)
+    worked = quick_solver.solve(clues, grade)
     if solution_on(worked, clues) is some(solution) {
       return :solved(Puzzle { clues, solution, grade })
     }
@@ -51,7 +53,9 @@ pub fn attempt(clues: Board) -> Attempt {
 pub fn Puzzle.of(clues: Board) -> Puzzle? {
   claim if result is some(puzzle) { puzzle.clues == clues }
   claim every numbers: List<Int> {
-    if result is none and clues.is_solved_by(numbers) { solver.solve(clues, :hard).cells.has(none) }
+    if result is none and clues.is_solved_by(numbers) {
+      quick_solver.solve(clues, :hard).cells.has(none)
+    }
   }
 
   if attempt(clues) is :solved(puzzle) { puzzle } else { none }
@@ -59,11 +63,11 @@ pub fn Puzzle.of(clues: Board) -> Puzzle? {
 
 // Returns a hard puzzle, if supposing has finished what the solver couldn't.
 pub fn Puzzle.supposed(clues: Board, worked: Board) -> Puzzle? {
-  proved require worked == supposing.solve(solver.solve(clues, :hard)).board
+  proved require worked == full_solver.solve(quick_solver.solve(clues, :hard)).board
   proved require every numbers: List<Int> {
     if clues.is_solved_by(numbers) {
       worked.is_solved_by(numbers)
-        and every grade: Grade { solver.solve(clues, grade).cells.has(none) }
+        and every grade: Grade { quick_solver.solve(clues, grade).cells.has(none) }
     }
   }
 

@@ -1,7 +1,7 @@
 // A slow model of someone who reasons as README.md's table of grades says. It calls none of the
 // program's code, and has the table's limits written out again.
 import ./board { Board, Move }
-import ./solver { Grade }
+import ./grade { Grade }
 
 // A blank square holds 0.
 pub data Sheet { width: Int, cells: List<Int> }

@@ -1,9 +1,9 @@
 // Judges a puzzle that someone brought.
 import ./board { Board }
+import ./full_solver
 import ./puzzle { Puzzle }
+import ./quick_solver
 import ./search
-import ./solver
-import ./supposing
 
 pub type Verdict =
   | fit(Puzzle)
@@ -28,9 +28,9 @@ spec fn Verdict.is_true_of(self, clues: Board) -> Bool {
 
 pub fn Verdict.of(clues: Board) -> Verdict {
   claim result.is_true_of(clues)
-  claim if result is :too_hard(_) { solver.solve(clues, :hard).cells.has(none) }
+  claim if result is :too_hard(_) { quick_solver.solve(clues, :hard).cells.has(none) }
   claim if result is :too_hard(_) {
-    progress = supposing.solve(solver.solve(clues, :hard))
+    progress = full_solver.solve(quick_solver.solve(clues, :hard))
     progress.is_complete and progress.board.cells.has(none)
   }
 
@@ -48,7 +48,7 @@ pub fn Verdict.of(clues: Board) -> Verdict {
 
   if findings.solutions.is_empty() and findings.is_complete { return :no_solution }
 
-  progress = supposing.solve(stuck)
+  progress = full_solver.solve(stuck)
   if Puzzle.supposed(clues, progress.board) is some(solved) { return :fit(solved) }
   match findings.solutions {
     [only] if findings.is_complete and progress.is_complete => :too_hard(only)

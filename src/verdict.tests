@@ -1,10 +1,10 @@
 import random
+import ./grade { Grade }
 import ./grid { Grid, Side }
 import ./model
 import ./reader
 import ./rules { Digit }
 import ./samples
-import ./solver { Grade }
 
 fn verdict_on(rows: Str) -> Verdict { Verdict.of(samples.board(rows)) }
 

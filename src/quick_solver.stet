@@ -1,18 +1,14 @@
 // Solves a puzzle as a reader would. It only writes a number that every solution has, so a puzzle
 // that it finishes has no second solution.
+//
+// It does all of the easy and medium reasoning, but only the quick part of the hard: it follows
+// just one chain of moves from a supposition. The maker relies on it, so a change to what it finds
+// changes the puzzles that each seed makes.
 import ./board { Board, Move }
 import ./choices { is_exhaustive }
+import ./grade { Grade, max_chain }
 
-// How far a reader is expected to follow a supposition, in forced moves.
-pub const max_chain = 8
-
-pub table Grade | easier: Grade? {
-  easy          | none
-  medium        | :easy
-  hard          | :medium
-}
-
-// Returns the board with all that a grade's reasoning can fill in.
+// Returns the board with all that this solver can fill in at a grade.
 pub fn solve(take board: Board, grade: Grade) -> Board {
   claim every numbers: List<Int> {
     if (old board).is_solved_by(numbers) { result.is_solved_by(numbers) }
@@ -71,7 +67,7 @@ fn by_supposing(board: Board, square: Int) -> List<Move>? {
       }
     }
 
-    if dead_end(board, move) is none { survivors.push(move) }
+    if chain_to_dead_end(board, move) is none { survivors.push(move) }
     if survivors.size > 1 { return none }
   }
 
@@ -80,7 +76,7 @@ fn by_supposing(board: Board, square: Int) -> List<Move>? {
 
 // Supposes a move, and follows what it forces nearby. If some square runs out of choices, this
 // returns the forced moves that led there.
-fn dead_end(board: Board, move: Move) -> List<Move>? {
+fn chain_to_dead_end(board: Board, move: Move) -> List<Move>? {
   claim every numbers: List<Int> {
     if board.is_solved_by(numbers) and move.is_in(numbers) { result is none }
   }

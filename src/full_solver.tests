@@ -1,19 +1,19 @@
 import ./grid { Grid, Side }
+import ./quick_solver
 import ./reader
 import ./samples
-import ./solver
 
 fn fails_in_eight(board: Board, move: Move) -> Bool {
   var supposer = Supposer { work_limit: none }
   outlook = Outlook.of(board, edit supposer.work) else panic("it has a solution")
-  supposer.leads_nowhere(outlook, move, max_chain, [])
+  supposer.is_dead_end(outlook, move, max_chain, [])
 }
 
 test "a supposition fails just when a reader could find a way to a dead end" {
   (width, height): (Side, Side) = each((4, 4), (5, 4), (10, 2), (24, 1))
   for seed in 0..20 {
     (clues, solution) = samples.thinned(Grid(width, height), seed)
-    stuck = solver.solve(clues, :medium)
+    stuck = quick_solver.solve(clues, :medium)
     sheet = reader.sheet_of(stuck)
     for move in Set.of(sheet.all_choices().join([])) {
       if move.digit != solution[move.square] {

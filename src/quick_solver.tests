@@ -65,7 +65,8 @@ fn check_supposition(stuck: Board, written: Move) {
   lists = stuck.grid.squares().flat_map(square => sheet.choices(square, :medium))
   expect lists.any(
     moves => moves.has(written) and moves.all(move => {
-      move == written or (dead_end(stuck, move) is some(forced) and sheet.is_refuted(move, forced))
+      move == written
+        or (chain_to_dead_end(stuck, move) is some(forced) and sheet.is_refuted(move, forced))
     })
   )
 }
@@ -91,8 +92,8 @@ test "a supposition is followed for eight forced moves, and not for nine" {
   // Each lake pushes the next one along the row, until the last 2 is shut in.
   move = Move { square: 0, digit: 2 }
   row = samples.board("..3..4...3..21")
-  forced = dead_end(row, move) else panic("it's a dead end")
+  forced = chain_to_dead_end(row, move) else panic("it's a dead end")
   expect forced.size == 8 and reader.sheet_of(row).is_refuted(move, forced)
   expect not reader.sheet_of(row).is_refuted(move, forced[1..])
-  expect dead_end(samples.board("..3..5....3..21"), move) is none
+  expect chain_to_dead_end(samples.board("..3..5....3..21"), move) is none
 }

@@ -1,11 +1,11 @@
-// All that the hard grade's reasoning allows. The solver follows just one chain of moves from a
-// supposition, which is quick, and decides what each seed makes. This finds a chain if there's any,
-// so how far it gets doesn't depend on which way up a puzzle is.
+// Does all that the hard grade's reasoning allows, for brought puzzles that the quick solver can't
+// finish. It finds a chain of moves from a supposition to a dead end if there's any, so how far it
+// gets doesn't depend on which way up a puzzle is.
 import ./board { Board, Move }
 import ./choices { is_exhaustive }
+import ./grade { max_chain }
 import ./outlook { Outlook }
 import ./search { small_area }
-import ./solver { max_chain }
 
 // It stops after this much work. That isn't a time, so every machine gets the same answers.
 const max_work = 30_000_000
@@ -69,7 +69,7 @@ fn Supposer.survivors(edit self, outlook: Outlook, square: Int) -> List<Move>? {
       }
     }
 
-    if not @leads_nowhere(outlook, move, max_chain, []) { survivors.push(move) }
+    if not @is_dead_end(outlook, move, max_chain, []) { survivors.push(move) }
     if survivors.size > 1 { return none }
   }
 
@@ -78,7 +78,7 @@ fn Supposer.survivors(edit self, outlook: Outlook, square: Int) -> List<Move>? {
 
 // Whether a move, and up to `moves_left` forced ones after it, can come to a dead end. Their order
 // makes no difference, so a move that has been tried is ruled out of the chains that remain.
-fn Supposer.leads_nowhere(
+fn Supposer.is_dead_end(
   edit self,
   before: Outlook,
   move: Move,
@@ -95,8 +95,8 @@ fn Supposer.leads_nowhere(
   // The latest to be found come first, since they carry on from this move.
   for _, next in reverse outlook.forced {
     if tried.has(next) { continue }
-    if @is_spent() or not @may_lead_nowhere(outlook, moves_left, tried) { return false }
-    if @leads_nowhere(outlook, next, moves_left - 1, tried) { return true }
+    if @is_spent() or not @may_reach_dead_end(outlook, moves_left, tried) { return false }
+    if @is_dead_end(outlook, next, moves_left - 1, tried) { return true }
     tried.push(next)
   }
 
@@ -105,7 +105,12 @@ fn Supposer.leads_nowhere(
 
 // Makes all the forced moves at once, in each of several rounds. No chain of that many moves gets
 // further, so unless this comes to a dead end, none has to be tried.
-fn Supposer.may_lead_nowhere(edit self, take outlook: Outlook, rounds: Int, tried: [Move]) -> Bool {
+fn Supposer.may_reach_dead_end(
+  edit self,
+  take outlook: Outlook,
+  rounds: Int,
+  tried: [Move],
+) -> Bool {
   for _ in 0..rounds {
     moves = outlook.forced.filter(move => not tried.has(move))
     if moves.is_empty() { break }
