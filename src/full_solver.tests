@@ -4,9 +4,9 @@ import ./reader
 import ./samples
 
 fn fails_in_eight(board: Board, move: Move) -> Bool {
-  var supposer = Supposer { work_limit: none }
-  outlook = Outlook.of(board, edit supposer.work) else panic("it has a solution")
-  supposer.is_dead_end(outlook, move, max_chain, [])
+  var budget = Budget(board.grid)
+  outlook = Outlook.of(board, edit budget) else panic("it has a solution")
+  is_dead_end(outlook, move, max_chain, [], edit budget)
 }
 
 test "a supposition fails just when a reader could find a way to a dead end" {

@@ -1,6 +1,7 @@
 // A board, with every move that easy or medium reasoning forces on it, anywhere. Short of a dead
 // end, a move stays forced whatever else is written, so only nearby squares need another look.
 import ./board { Board, Move }
+import ./budget { Budget }
 import ./choices
 import ./rules { max_digit }
 
@@ -18,16 +19,16 @@ pub spec fn are_in(moves: [Move], numbers: [Int]) -> Bool {
 }
 
 // Returns none if a lake has no room, or a square of a pocket has no number.
-pub fn Outlook.of(board: Board, edit work: Int) -> Outlook? {
+pub fn Outlook.of(board: Board, edit budget: Budget) -> Outlook? {
   claim every numbers: List<Int> {
     if board.is_solved_by(numbers) { result is some(outlook) and outlook.board == board }
   }
 
-  look(board, board.grid.squares(), [], edit work)
+  look(board, board.grid.squares(), [], edit budget)
 }
 
 // Writes some moves. Returns none at a dead end, as `of` does, or if they don't all fit.
-pub fn Outlook.after(self, moves: [Move], edit work: Int) -> Outlook? {
+pub fn Outlook.after(self, moves: [Move], edit budget: Budget) -> Outlook? {
   claim every numbers: List<Int> {
     if @board.is_solved_by(numbers) and are_in(moves, numbers) {
       result is some(next) and next.board.is_solved_by(numbers)
@@ -40,10 +41,15 @@ pub fn Outlook.after(self, moves: [Move], edit work: Int) -> Outlook? {
     board.write(move)
   }
 
-  look(board, nearby(board, moves), @forced.filter(move => not moves.has(move)), edit work)
+  look(board, nearby(board, moves), @forced.filter(move => not moves.has(move)), edit budget)
 }
 
-fn look(take board: Board, squares: [Int], take forced: List<Move>, edit work: Int) -> Outlook? {
+fn look(
+  take board: Board,
+  squares: [Int],
+  take forced: List<Move>,
+  edit budget: Budget,
+) -> Outlook? {
   proved require every numbers: List<Int> {
     if board.is_solved_by(numbers) { are_in(forced, numbers) }
   }
@@ -52,27 +58,27 @@ fn look(take board: Board, squares: [Int], take forced: List<Move>, edit work: I
     if (old board).is_solved_by(numbers) { result is some(outlook) and outlook.board == old board }
   }
 
-  work += squares.size * cost_of_passing
+  budget.spend(squares.size * cost_of_passing)
   for square in squares {
     if not board.is_worth_a_look(square) { continue }
-    for move in try forced_at(board, square, edit work) { forced.push_unique(move) }
+    for move in try forced_at(board, square, edit budget) { forced.push_unique(move) }
   }
 
   Outlook { board, forced }
 }
 
-fn forced_at(board: Board, square: Int, edit work: Int) -> List<Move>? {
+fn forced_at(board: Board, square: Int, edit budget: Budget) -> List<Move>? {
   claim every numbers: List<Int> {
     if board.is_solved_by(numbers) { result is some(moves) and are_in(moves, numbers) }
   }
 
   if board.cells[square] is some(digit) {
-    work += digit * digit
+    budget.spend(digit * digit)
     return choices.straits(board, Move { square, digit })
   }
 
   fillings = choices.by_counting(board, square) else return []
-  work += cost_of_a_pocket
+  budget.spend(cost_of_a_pocket)
   match fillings {
     [] => none
     [only] => [only]

@@ -10,10 +10,10 @@ fn forced_by_table(board: Board) -> Set<Move>? {
 
 test "an outlook has just the moves that a reader would find, whatever is written on it" {
   (width, height): (Side, Side) = each((6, 6), (14, 3), (30, 1), (9, 8))
-  var rng = random.new(1), work = 0
+  var rng = random.new(1), budget = Budget(Grid(width, height))
   for seed in 0..25 {
     (clues, solution) = samples.thinned(Grid(width, height), seed)
-    var outlook = Outlook.of(clues, edit work) else panic("it has a solution")
+    var outlook = Outlook.of(clues, edit budget) else panic("it has a solution")
     expect Set.of(outlook.forced) == forced_by_table(clues)
 
     // Most moves are true, so that the board fills up.
@@ -28,7 +28,7 @@ test "an outlook has just the moves that a reader would find, whatever is writte
 
       var board = copy outlook.board
       board.write(move)
-      next = outlook.after([move], edit work)
+      next = outlook.after([move], edit budget)
       expect next.map(found => Set.of(found.forced)) == forced_by_table(board)
       if next is some(found) { outlook = found }
     }
@@ -36,17 +36,19 @@ test "an outlook has just the moves that a reader would find, whatever is writte
 }
 
 test "a move is felt as far away as a lake reaches" {
-  var work = 0
-  lake = Outlook.of(samples.board("........9........"), edit work) else panic("it has room")
+  row = samples.board("........9........")
+  var budget = Budget(row.grid)
+  lake = Outlook.of(row, edit budget) else panic("it has room")
   expect lake.forced.is_empty()
-  expect lake.after([Move { square: 16, digit: 1 }], edit work)?.forced
+  expect lake.after([Move { square: 16, digit: 1 }], edit budget)?.forced
     == [Move { square: 7, digit: 9 }]
 }
 
 test "moves that clash are a dead end" {
-  var work = 0
-  outlook = Outlook.of(samples.board("............"), edit work) else panic("it's blank")
+  row = samples.board("............")
+  var budget = Budget(row.grid)
+  outlook = Outlook.of(row, edit budget) else panic("it's blank")
   first = Move { square: 5, digit: 1 }
   second = each(Move { ..first, digit: 2 }, Move { ..first, square: 6 })
-  expect outlook.after([first, second], edit work) is none
+  expect outlook.after([first, second], edit budget) is none
 }

@@ -1,25 +1,20 @@
 // Finds a puzzle's solutions by trial and error, which no reader is expected to do.
 import ./board { Board }
+import ./budget { Budget, max_work }
 import ./sketch { Guess, Sketch }
-
-// It stops after this much work. That isn't a time, so every machine gets the same answers.
-pub const max_work = 30_000_000
-
-// A grid with at most this many squares is always searched to the end.
-pub const small_area = 25
 
 // The solutions that were found, which are at most two, and whether there are no others.
 pub data Findings { solutions: List<List<Int>>, is_complete: Bool }
 
 type Search {
   clues: Board,
-  work_limit: Int,
+  budget: Budget,
   trouble: List<Int>,  // How often each square has been at a dead end, or beside one.
-  work: Int = 0,
   found: List<List<Int>> = [],
 }
   claim every numbers in @found { @clues.is_solved_by(numbers) }
   claim @found.size < 2 or @found[0] != @found[1]
+  claim @budget.limit is none or @clues.grid.area() > 25
 
 pub fn run(clues: Board, work_limit: Int = max_work) -> Findings {
   claim every numbers in result.solutions { clues.is_solved_by(numbers) }
@@ -30,7 +25,8 @@ pub fn run(clues: Board, work_limit: Int = max_work) -> Findings {
 
   claim result.is_complete or result.solutions.size > 1 or clues.grid.area() > 25
 
-  var search = Search { clues, work_limit, trouble: List.filled(clues.cells.size, 0) }
+  budget = Budget(clues.grid, work_limit)
+  var search = Search { clues, budget, trouble: List.filled(clues.cells.size, 0) }
   is_complete = search.explore(Sketch.of(clues), clues.grid.squares())
   Findings { solutions: search.found, is_complete }
 }
@@ -46,7 +42,7 @@ fn Search.explore(edit self, take sketch: Sketch, take changed: List<Int>) -> Bo
     }
   }
 
-  claim result or @found.size > 1 or @clues.grid.area() > small_area
+  claim result or @found.size > 1 or @clues.grid.area() > 25
 
   loop {
     invariant every numbers: List<Int> {
@@ -55,7 +51,7 @@ fn Search.explore(edit self, take sketch: Sketch, take changed: List<Int>) -> Bo
       }
     }
 
-    if @found.size > 1 or @is_spent() { return false }
+    if @found.size > 1 or @budget.is_spent() { return false }
     if not @settle(edit sketch, changed) { return true }
 
     guess = @pick(sketch) else {
@@ -71,8 +67,6 @@ fn Search.explore(edit self, take sketch: Sketch, take changed: List<Int>) -> Bo
   }
 }
 
-fn Search.is_spent(self) -> Bool { @work > @work_limit and @clues.grid.area() > small_area }
-
 // Follows what's forced, from some squares on. Returns false if one runs out of choices.
 fn Search.settle(edit self, edit sketch: Sketch, take waiting: List<Int>) -> Bool {
   claim @clues == old @clues and @found == old @found
@@ -80,8 +74,8 @@ fn Search.settle(edit self, edit sketch: Sketch, take waiting: List<Int>) -> Boo
     if (old sketch).is_solved_by(numbers) { result and sketch.is_solved_by(numbers) }
   }
 
-  while not @is_spent() and waiting.pop() is some(square) {
-    @work += cost_of_looking(sketch, square)
+  while not @budget.is_spent() and waiting.pop() is some(square) {
+    @budget.spend(cost_of_looking(sketch, square))
     for guess in sketch.overflows(square) {
       sketch.bar(guess)
       for near in @around(guess.square) { waiting.push_unique(near) }
@@ -116,7 +110,7 @@ fn Search.pick(edit self, sketch: Sketch) -> Guess? {
   claim @clues == old @clues and @found == old @found
   claim if result is none { not sketch.cells.has(none) }
 
-  @work += sketch.cells.size
+  @budget.spend(sketch.cells.size)
   var best: Guess? = none, most_trouble = -1
   for square, cell in sketch.cells {
     if cell is some(number) {
@@ -128,7 +122,7 @@ fn Search.pick(edit self, sketch: Sketch) -> Guess? {
         }
       }
     } else if @trouble[square] > max(most_trouble, 0) {
-      @work += cost_of_looking(sketch, square)
+      @budget.spend(cost_of_looking(sketch, square))
       if sketch.choices(square) is some([guess, ..]) {
         (best, most_trouble) = (guess, @trouble[square])
       }
