@@ -3,9 +3,9 @@
 // gets doesn't depend on which way up a puzzle is.
 import ./board { Board, Move }
 import ./budget { Budget, max_work }
-import ./choices { is_exhaustive }
 import ./grade { max_chain }
 import ./outlook { Outlook }
+import ./supposing { Supposer }
 
 // What could be filled in, and whether there was time to try every supposition.
 pub data Progress { board: Board, is_complete: Bool }
@@ -18,57 +18,51 @@ pub fn solve(board: Board, work_limit: Int = max_work) -> Progress {
   claim result.is_complete or board.grid.area() > 25
 
   var budget = Budget(board.grid, work_limit)
-  Progress { board: fill(board, edit budget) else board, is_complete: not budget.is_spent() }
+  outlook = Outlook.of(board, edit budget)
+    else return Progress { board, is_complete: not budget.is_spent() }
+
+  var supposer = FullSupposer { outlook, budget }
+  Progress { board: supposer.fill() else board, is_complete: not supposer.budget.is_spent() }
+}
+
+type FullSupposer { outlook: Outlook, budget: Budget }
+
+FullSupposer is Supposer {
+  fn board(self) -> read Board { @outlook.board }
+
+  fn is_dead_end(edit self, move: Move) -> Bool {
+    reaches_dead_end(@outlook, move, max_chain, [], edit @budget)
+  }
 }
 
 // Goes round the squares until none of them tells any more. Returns none if there's no solution.
-fn fill(board: Board, edit budget: Budget) -> Board? {
+fn FullSupposer.fill(edit self) -> Board? {
   claim every numbers: List<Int> {
-    if board.is_solved_by(numbers) { result is some(filled) and filled.is_solved_by(numbers) }
+    if (old self).board().is_solved_by(numbers) {
+      result is some(filled) and filled.is_solved_by(numbers)
+    }
   }
 
-  var outlook = try Outlook.of(board, edit budget), square = 0, untried = board.cells.size
-  while untried > 0 and not budget.is_spent() {
-    if not outlook.forced.is_empty() {
-      outlook = try outlook.after(outlook.forced, edit budget)
-    } else if survivors(outlook, square, edit budget) is some([move]) {
-      outlook = try outlook.after([move], edit budget)
-      untried = board.cells.size
+  area = @board().grid.area()
+  var square = 0, untried = area
+  while untried > 0 and not @budget.is_spent() {
+    if not @outlook.forced.is_empty() {
+      @outlook = try @outlook.after(@outlook.forced, edit @budget)
+    } else if @board().is_worth_a_look(square) and @survivors(square) is some([move]) {
+      @outlook = try @outlook.after([move], edit @budget)
+      untried = area
     } else {
-      square = (square + 1) % board.cells.size
+      square = (square + 1) % area
       untried -= 1
     }
   }
 
-  outlook.board
-}
-
-// Tries each choice at a square, and drops those that fail. Returns none if two survive.
-fn survivors(outlook: Outlook, square: Int, edit budget: Budget) -> List<Move>? {
-  claim if result is some(moves) { is_exhaustive(outlook.board, moves) }
-
-  if not outlook.board.is_worth_a_look(square) { return none }
-  candidates = try choices.by_counting(outlook.board, square)
-  var survivors = List<Move>()
-  for at, move in candidates {
-    invariant every numbers: List<Int> {
-      every i in 0..at {
-        if outlook.board.is_solved_by(numbers) and candidates[i].is_in(numbers) {
-          survivors.has(candidates[i])
-        }
-      }
-    }
-
-    if not is_dead_end(outlook, move, max_chain, [], edit budget) { survivors.push(move) }
-    if survivors.size > 1 { return none }
-  }
-
-  survivors
+  @outlook.board
 }
 
 // Whether a move, and up to `moves_left` forced ones after it, can come to a dead end. Their order
 // makes no difference, so a move that has been tried is ruled out of the chains that remain.
-fn is_dead_end(
+fn reaches_dead_end(
   before: Outlook,
   move: Move,
   moves_left: Int,
@@ -89,7 +83,7 @@ fn is_dead_end(
       return false
     }
 
-    if is_dead_end(outlook, next, moves_left - 1, tried, edit budget) { return true }
+    if reaches_dead_end(outlook, next, moves_left - 1, tried, edit budget) { return true }
     tried.push(next)
   }
 

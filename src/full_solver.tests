@@ -6,7 +6,8 @@ import ./samples
 fn fails_in_eight(board: Board, move: Move) -> Bool {
   var budget = Budget(board.grid)
   outlook = Outlook.of(board, edit budget) else panic("it has a solution")
-  is_dead_end(outlook, move, max_chain, [], edit budget)
+  var supposer = FullSupposer { outlook, budget }
+  supposer.is_dead_end(move)
 }
 
 test "a supposition fails just when a reader could find a way to a dead end" {

@@ -7,6 +7,7 @@
 import ./board { Board, Move }
 import ./choices { is_exhaustive }
 import ./grade { Grade, max_chain }
+import ./supposing { Supposer }
 
 // Returns the board with all that this solver can fill in at a grade.
 pub fn solve(take board: Board, grade: Grade) -> Board {
@@ -48,30 +49,19 @@ fn choices_at(board: Board, square: Int, grade: Grade) -> List<Move>? {
   match grade {
     :easy => choices.at_a_glance(board, square)
     :medium => choices.by_counting(board, square)
-    :hard => by_supposing(board, square)
+    :hard => {
+      var supposer = QuickSupposer { board }
+      supposer.survivors(square)
+    }
   }
 }
 
-// Tries each choice, and drops the dead ends. Returns none as soon as two have survived.
-fn by_supposing(board: Board, square: Int) -> List<Move>? {
-  claim if result is some(moves) { is_exhaustive(board, moves) }
+type QuickSupposer { board: read Board }
 
-  candidates = try choices.by_counting(board, square)
-  var survivors = List<Move>()
-  for at, move in candidates {
-    invariant every numbers: List<Int> {
-      every i in 0..at {
-        if board.is_solved_by(numbers) and candidates[i].is_in(numbers) {
-          survivors.has(candidates[i])
-        }
-      }
-    }
+QuickSupposer is Supposer {
+  fn board(self) -> read Board { @board }
 
-    if chain_to_dead_end(board, move) is none { survivors.push(move) }
-    if survivors.size > 1 { return none }
-  }
-
-  survivors
+  fn is_dead_end(edit self, move: Move) -> Bool { chain_to_dead_end(@board, move) is not none }
 }
 
 // Supposes a move, and follows what it forces nearby. If some square runs out of choices, this
