@@ -1,5 +1,6 @@
 import ./board { Board }
 import ./rules { Digit }
+import ./samples
 
 test "the example has the one gold lake that its caption speaks of" {
   usual = example(Booklet { seed: 1, puzzles: [] })
@@ -11,7 +12,7 @@ test "the map isn't the solution of a puzzle that drew the same lakes" {
   grid = Grid(20, 11)
   empty = Booklet { seed: 26, puzzles: [] }
   clues = Board(grid, scenery(grid, empty).map(number => Digit.of(number)))
-  twin = Puzzle.of(clues) else panic("a full grid has one solution")
+  twin = samples.quickly_solved(clues) else panic("a full grid has one solution")
   expect page(Booklet { ..empty, puzzles: [twin] }) != page(empty)
 }
 

@@ -1,5 +1,7 @@
-// Makes a puzzle by erasing numbers from a solution, for as long as the solver can get them back.
+// Makes a puzzle by erasing numbers from a solution, for as long as the quick solver can get them
+// back.
 import random { Rng }
+import ./attempt { Attempt }
 import ./board { Board }
 import ./divide
 import ./grade { Grade }
@@ -38,9 +40,9 @@ pub fn make(grid: Grid, grade: Grade, edit rng: Rng) -> Puzzle? {
     divisions = if attempt < choosy_attempts { divisions_to_compare } else { 1 }
     draft = best_draft(grid, grade, divisions, edit rng)
 
-    // A supposition is only followed so far, so once in a while the solver misses a move that it
-    // found when other squares were blank.
-    made = Puzzle.of(draft.clues) else continue
+    // A supposition is only followed so far, so once in a while the quick solver misses a move that
+    // it found when other squares were blank.
+    made = Puzzle.of(Attempt.quick(draft.clues)) else continue
     if made.grade == grade and made.hidden_lakes().size > 0 { return made }
   }
 

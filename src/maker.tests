@@ -1,6 +1,7 @@
 import ./grid { Side }
 import ./model
 import ./reader
+import ./samples
 
 fn made(grid: Grid, grade: Grade, seed: Int) -> Puzzle {
   var rng = random.new(seed)
@@ -60,7 +61,7 @@ fn has_a_puzzle(width: Side, height: Side, grade: Grade) -> Bool {
     for kept in 0..(1 << numbers.size) {
       cells =
         grid.squares().map(at => if (kept >> at) & 1 == 1 { Digit.of(numbers[at]) } else { none })
-      puzzle = Puzzle.of(Board(grid, cells)) else continue
+      puzzle = samples.quickly_solved(Board(grid, cells)) else continue
       if puzzle.grade == grade and puzzle.hidden_lakes().size == 1 { return true }
     }
   }

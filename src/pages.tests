@@ -60,7 +60,7 @@ fn full_puzzle(side: Side) -> Puzzle {
   grid = Grid(side, side)
   var rng = random.new(1)
   clues = Board(grid, divide.into_lakes(grid, edit rng).map(number => Digit.of(number)))
-  Puzzle.of(clues) else panic("a full grid has one solution")
+  samples.quickly_solved(clues) else panic("a full grid has one solution")
 }
 
 test "a 30x30 among twelve 7x7s adds at most four pages, wherever it comes" {

@@ -2,7 +2,6 @@ import random
 import ./grade { Grade }
 import ./grid { Grid, Side }
 import ./maker
-import ./puzzle { Puzzle }
 import ./reading
 import ./samples
 import ./title
@@ -36,13 +35,13 @@ test "a booklet's text reads back as the same puzzles, grades and keys" {
   expect made.size == 3
 
   text = render(Booklet { seed: each(none, some(-7)), puzzles: made })
-  expect reading.puzzles(text).filter_map(listing => Puzzle.of(listing.clues)) == made
+  expect reading.puzzles(text).filter_map(listing => samples.quickly_solved(listing.clues)) == made
 }
 
 fn reads_back(typed: Str, seed: Int?) -> Bool {
   puzzles = [samples.puzzle("3.."), samples.puzzle("1. ..")]
   text = render(Booklet { title: title.read(typed), seed, puzzles })
-  reading.puzzles(text).filter_map(listing => Puzzle.of(listing.clues)) == puzzles
+  reading.puzzles(text).filter_map(listing => samples.quickly_solved(listing.clues)) == puzzles
 }
 
 test "it reads back under a title that's like a row, a heading or nothing" {

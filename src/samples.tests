@@ -1,5 +1,6 @@
 // Boards for tests, written as rows of digits with a dot for a blank.
 import random
+import ./attempt { Attempt }
 import ./board { Board }
 import ./divide
 import ./grid { Grid }
@@ -13,7 +14,9 @@ pub fn board(rows: Str) -> Board {
   Board(Grid(lines[0].size, lines.size), cells)
 }
 
-pub fn puzzle(rows: Str) -> Puzzle { Puzzle.of(board(rows)) else panic("that's no puzzle") }
+pub fn quickly_solved(clues: Board) -> Puzzle? { Puzzle.of(Attempt.quick(clues)) }
+
+pub fn puzzle(rows: Str) -> Puzzle { quickly_solved(board(rows)) else panic("that's no puzzle") }
 
 // Erases a random solution's numbers for as long as it's the only one, however hard that makes it.
 pub fn thinned(grid: Grid, seed: Int) -> (Board, List<Int>) {

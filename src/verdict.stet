@@ -1,6 +1,6 @@
 // Judges a puzzle that someone brought.
+import ./attempt { Attempt, all_hard_reasoning }
 import ./board { Board }
-import ./full_solver
 import ./puzzle { Puzzle }
 import ./quick_solver
 import ./search
@@ -30,15 +30,13 @@ pub fn Verdict.of(clues: Board) -> Verdict {
   claim result.is_true_of(clues)
   claim if result is :too_hard(_) { quick_solver.solve(clues, :hard).cells.has(none) }
   claim if result is :too_hard(_) {
-    progress = full_solver.solve(quick_solver.solve(clues, :hard))
+    progress = all_hard_reasoning(clues)
     progress.is_complete and progress.board.cells.has(none)
   }
 
   // Clues that a grade finishes are fit, however long a search of them would take.
-  stuck = match puzzle.attempt(clues) {
-    :solved(solved) => return :fit(solved)
-    :stuck(worked) => worked
-  }
+  quick = Attempt.quick(clues)
+  if Puzzle.of(quick) is some(solved) { return :fit(solved) }
 
   // Trying every supposition is slow, and can't finish clues that have no solution, or several.
   findings = search.run(clues)
@@ -48,10 +46,10 @@ pub fn Verdict.of(clues: Board) -> Verdict {
 
   if findings.solutions.is_empty() and findings.is_complete { return :no_solution }
 
-  progress = full_solver.solve(stuck)
-  if Puzzle.supposed(clues, progress.board) is some(solved) { return :fit(solved) }
+  full = quick.in_full()
+  if Puzzle.of(full) is some(solved) { return :fit(solved) }
   match findings.solutions {
-    [only] if findings.is_complete and progress.is_complete => :too_hard(only)
+    [only] if findings.is_complete and full.is_complete => :too_hard(only)
     else => :undecided
   }
 }
