@@ -1,15 +1,11 @@
 // A grid that's partly filled in, and how its lakes can grow, merge or be shut in.
 import ./grid { Grid }
 import ./lemmas
+import ./move { Move }
 import ./rules { Digit, is_solution }
 
 pub type Board { pub readonly grid: Frozen<Grid>, pub readonly cells: List<Digit?> }
   claim @cells.size == @grid.area()
-
-// A number that's written in a square, or might be.
-pub data Move { square: Int, digit: Digit }
-
-pub spec fn Move.is_in(self, numbers: [Int]) -> Bool { numbers.get(@square) == Int(@digit) }
 
 // A solution keeps what's written on the board. Its other lakes may be anywhere, and of any size.
 pub spec fn Board.is_solved_by(self, numbers: [Int]) -> Bool {
@@ -40,7 +36,7 @@ pub fn Board.write(edit self, move: Move) {
     if (old self).is_solved_by(numbers) and move.is_in(numbers) { @is_solved_by(numbers) }
   }
 
-  @cells[move.square] = move.digit
+  @cells[move.square] = Digit(move.number)
 }
 
 pub fn Board.erase(edit self, square: Int) { @cells[square] = none }
@@ -52,12 +48,12 @@ pub fn Board.is_blank(self, square: Int) -> Bool { @cells[square] is none }
 pub fn Board.pond(self, move: Move) -> List<Int> {
   claim result.has(move.square)
   claim every numbers: List<Int> {
-    if @is_solved_by(numbers) and move.is_in(numbers) { result.size <= move.digit }
+    if @is_solved_by(numbers) and move.is_in(numbers) { result.size <= move.number }
   }
 
-  pond = @grid.flood(move.square, move.digit + 1, square => @cells[square] == move.digit)
+  pond = @grid.flood(move.square, move.number + 1, square => @cells[square] == move.number)
   prove every numbers: List<Int> {
-    if @is_solved_by(numbers) and move.is_in(numbers) { pond.size <= move.digit }
+    if @is_solved_by(numbers) and move.is_in(numbers) { pond.size <= move.number }
   } by {
     lemmas.pond_is_within_lake(@grid, numbers, move.square, pond)
   }
@@ -68,7 +64,7 @@ pub fn Board.pond(self, move: Move) -> List<Int> {
 // All of a pond's squares tell the same, so it's enough to look at its first.
 pub fn Board.is_worth_a_look(self, square: Int) -> Bool {
   digit = @cells[square] else return true
-  pond = @pond(Move { square, digit })
+  pond = @pond(Move { square, number: digit })
   pond.size < digit and pond.min() == square
 }
 
@@ -78,8 +74,8 @@ pub fn Board.fits(self, move: Move) -> Bool {
     if @is_solved_by(numbers) and move.is_in(numbers) { result }
   }
 
-  if @cells[move.square] is some(digit) { return digit == move.digit }
-  @pond(move).size <= move.digit
+  if @cells[move.square] is some(digit) { return digit == move.number }
+  @pond(move).size <= move.number
 }
 
 // Returns squares that a move's lake could spread over without using `dam`, or none if there are
@@ -91,9 +87,12 @@ pub fn Board.room(self, move: Move, dam: Int? = none) -> List<Int>? {
     }
   }
 
-  room =
-    @grid.flood(move.square, move.digit, square => square != dam and @fits(Move { ..move, square }))
-  if room.size >= move.digit { return room }
+  room = @grid.flood(
+    move.square,
+    move.number,
+    square => square != dam and @fits(Move { ..move, square }),
+  )
+  if room.size >= move.number { return room }
 
   prove every numbers: List<Int> {
     if @is_solved_by(numbers) and move.is_in(numbers) {

@@ -1,6 +1,7 @@
 // What a reader can tell by looking at one square.
-import ./board { Board, Move }
+import ./board { Board }
 import ./lemmas { lake_spills_out, spills_out }
+import ./move { Move }
 import ./rules { Digit, max_digit }
 
 // Every solution has at least one of these moves. So a single move is forced, and an empty list
@@ -18,7 +19,7 @@ pub fn at_a_glance(board: Board, square: Int) -> List<Move>? {
   claim if result is some(moves) { is_exhaustive(board, moves) }
 
   digit = board.cells[square] else return pocket_fillings(board, square, 2)
-  ways_out(board, Move { square, digit })
+  ways_out(board, Move { square, number: digit })
 }
 
 // Looks at the room that a pond needs too, and at larger pockets.
@@ -26,21 +27,21 @@ pub fn by_counting(board: Board, square: Int) -> List<Move>? {
   claim if result is some(moves) { is_exhaustive(board, moves) }
 
   digit = board.cells[square] else return pocket_fillings(board, square, max_digit)
-  known = Move { square, digit }
+  known = Move { square, number: digit }
   ways = try ways_out(board, known)
   strait(board, known) else ways
 }
 
 // A pond that's too small has to grow into a square on its shore. Returns none if it's finished.
 fn ways_out(board: Board, known: Move) -> List<Move>? {
-  require board.cells[known.square] == known.digit
+  require board.cells[known.square] == known.number
   claim if result is some(moves) { is_exhaustive(board, moves) }
 
   pond = board.pond(known)
-  if pond.size >= known.digit { return none }
+  if pond.size >= known.number { return none }
 
   prove every numbers: List<Int> {
-    if board.is_solved_by(numbers) { spills_out(board.grid, numbers, known.digit, pond) }
+    if board.is_solved_by(numbers) { spills_out(board.grid, numbers, known.number, pond) }
   } by {
     lake_spills_out(board.grid, numbers, known.square, pond)
   }
@@ -50,7 +51,7 @@ fn ways_out(board: Board, known: Move) -> List<Move>? {
 
 // Finds a square without which a pond would be shut in, or that it's shut in already.
 fn strait(board: Board, known: Move) -> List<Move>? {
-  require board.cells[known.square] == known.digit
+  require board.cells[known.square] == known.number
   claim if result is some(moves) { is_exhaustive(board, moves) }
 
   room = board.room(known) else return []
@@ -65,7 +66,7 @@ fn strait(board: Board, known: Move) -> List<Move>? {
 
 // Returns all the squares without which a pond would be shut in, or none if it's shut in already.
 pub fn straits(board: Board, known: Move) -> List<Move>? {
-  require board.cells[known.square] == known.digit
+  require board.cells[known.square] == known.number
   claim every numbers: List<Int> {
     if board.is_solved_by(numbers) {
       result is some(moves) and every move in moves { move.is_in(numbers) }
@@ -87,7 +88,7 @@ fn pocket_fillings(board: Board, square: Int, max_area: Digit) -> List<Move>? {
   pocket = board.grid.flood(square, max_area + 1, other => board.is_blank(other))
   if pocket.size > max_area { return none }
 
-  moves = List.filled_by(max_digit, at => Move { square, digit: at + 1 })
+  moves = List.filled_by(max_digit, at => Move { square, number: at + 1 })
   prove every numbers: List<Int> {
     if board.is_solved_by(numbers) {
       1 <= numbers[square] <= max_digit and moves[numbers[square] - 1].is_in(numbers)

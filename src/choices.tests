@@ -1,7 +1,7 @@
 import ./samples
 
 fn pairs(moves: List<Move>?) -> List<(Int, Int)>? {
-  (try moves).map(move => (move.square, Int(move.digit)))
+  (try moves).map(move => (move.square, move.number))
 }
 
 test "a pond grows into its shore, but not so as to overfill" {
@@ -17,7 +17,7 @@ test "counting finds a square that a pond can't do without" {
 }
 
 test "a pond may have several straits" {
-  known = Move { square: 1, digit: 4 }
+  known = Move { square: 1, number: 4 }
   expect pairs(straits(samples.board(".4..."), known)) == [(2, 4), (3, 4)]
   expect straits(samples.board(".4.1"), known) is none
 }

@@ -1,9 +1,10 @@
 // Does all that the hard grade's reasoning allows, for brought puzzles that the quick solver can't
 // finish. It finds a chain of moves from a supposition to a dead end if there's any, so how far it
 // gets doesn't depend on which way up a puzzle is.
-import ./board { Board, Move }
+import ./board { Board }
 import ./budget { Budget, max_work }
 import ./grade { max_chain }
+import ./move { Move }
 import ./outlook { Outlook }
 import ./supposing { Supposer }
 

@@ -17,7 +17,7 @@ test "a supposition fails just when a reader could find a way to a dead end" {
     stuck = quick_solver.solve(clues, :medium)
     sheet = reader.sheet_of(stuck)
     for move in Set.of(sheet.all_choices().join([])) {
-      if move.digit != solution[move.square] {
+      if move.number != solution[move.square] {
         expect fails_in_eight(stuck, move) == sheet.is_dead_end(move)
       }
     }

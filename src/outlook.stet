@@ -1,8 +1,9 @@
 // A board, with every move that easy or medium reasoning forces on it, anywhere. Short of a dead
 // end, a move stays forced whatever else is written, so only nearby squares need another look.
-import ./board { Board, Move }
+import ./board { Board }
 import ./budget { Budget }
 import ./choices
+import ./move { Move }
 import ./rules { max_digit }
 
 // In units of work. Looking at a pond costs the square of its number.
@@ -74,7 +75,7 @@ fn forced_at(board: Board, square: Int, edit budget: Budget) -> List<Move>? {
 
   if board.cells[square] is some(digit) {
     budget.spend(digit * digit)
-    return choices.straits(board, Move { square, digit })
+    return choices.straits(board, Move { square, number: digit })
   }
 
   fillings = choices.by_counting(board, square) else return []
@@ -112,5 +113,5 @@ fn nearby(board: Board, moves: [Move]) -> List<Int> {
 // Whether a square could be in an unfinished lake that reaches some steps away.
 fn may_grow(board: Board, square: Int, steps: Int) -> Bool {
   digit = board.cells[square] else return true
-  digit > steps and board.pond(Move { square, digit }).size < digit
+  digit > steps and board.pond(Move { square, number: digit }).size < digit
 }

@@ -21,7 +21,7 @@ test "an outlook has just the moves that a reader would find, whatever is writte
       square = rng.below(solution.size)
       move = Move {
         square,
-        digit: if rng.chance(0.6) { solution[square] } else { rng.below(9) + 1 },
+        number: if rng.chance(0.6) { solution[square] } else { rng.below(9) + 1 },
       }
 
       if not outlook.board.is_blank(square) or not outlook.board.fits(move) { continue }
@@ -40,15 +40,15 @@ test "a move is felt as far away as a lake reaches" {
   var budget = Budget(row.grid)
   lake = Outlook.of(row, edit budget) else panic("it has room")
   expect lake.forced.is_empty()
-  expect lake.after([Move { square: 16, digit: 1 }], edit budget)?.forced
-    == [Move { square: 7, digit: 9 }]
+  expect lake.after([Move { square: 16, number: 1 }], edit budget)?.forced
+    == [Move { square: 7, number: 9 }]
 }
 
 test "moves that clash are a dead end" {
   row = samples.board("............")
   var budget = Budget(row.grid)
   outlook = Outlook.of(row, edit budget) else panic("it's blank")
-  first = Move { square: 5, digit: 1 }
-  second = each(Move { ..first, digit: 2 }, Move { ..first, square: 6 })
+  first = Move { square: 5, number: 1 }
+  second = each(Move { ..first, number: 2 }, Move { ..first, square: 6 })
   expect outlook.after([first, second], edit budget) is none
 }

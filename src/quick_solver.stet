@@ -4,9 +4,10 @@
 // It does all of the easy and medium reasoning, but only the quick part of the hard: it follows
 // just one chain of moves from a supposition. The maker relies on it, so a change to what it finds
 // changes the puzzles that each seed makes.
-import ./board { Board, Move }
+import ./board { Board }
 import ./choices { is_exhaustive }
 import ./grade { Grade, max_chain }
+import ./move { Move }
 import ./supposing { Supposer }
 
 // Returns the board with all that this solver can fill in at a grade.

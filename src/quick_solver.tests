@@ -80,7 +80,7 @@ test "a reader can follow each supposition in a hard puzzle, in up to eight forc
     expect advance(edit board, stuck.grid.squares(), :hard)
     for square, cell in board.cells {
       if stuck.is_blank(square) and cell is some(digit) {
-        check_supposition(stuck, Move { square, digit })
+        check_supposition(stuck, Move { square, number: digit })
       }
     }
 
@@ -90,7 +90,7 @@ test "a reader can follow each supposition in a hard puzzle, in up to eight forc
 
 test "a supposition is followed for eight forced moves, and not for nine" {
   // Each lake pushes the next one along the row, until the last 2 is shut in.
-  move = Move { square: 0, digit: 2 }
+  move = Move { square: 0, number: 2 }
   row = samples.board("..3..4...3..21")
   forced = chain_to_dead_end(row, move) else panic("it's a dead end")
   expect forced.size == 8 and reader.sheet_of(row).is_refuted(move, forced)

@@ -1,7 +1,8 @@
 // A slow model of someone who reasons as README.md's table of grades says. It calls none of the
 // program's code, and has the table's limits written out again.
-import ./board { Board, Move }
+import ./board { Board }
 import ./grade { Grade }
+import ./move { Move }
 
 // A blank square holds 0.
 pub data Sheet { width: Int, cells: List<Int> }
@@ -16,7 +17,7 @@ pub fn Sheet.worked(take self, grade: Grade) -> Sheet {
     before = copy @cells
     for square in 0..@cells.size {
       for choices in @choices(square, grade) {
-        if choices is [move] { @cells[move.square] = move.digit }
+        if choices is [move] { @cells[move.square] = move.number }
       }
     }
 
@@ -29,12 +30,12 @@ pub fn Sheet.supposed(take self, solution: [Int]) -> Sheet {
   loop {
     self = @worked(:medium)
     ways = @all_choices().first_where(moves => {
-      moves.all(move => move.digit == solution[move.square] or @is_dead_end(move))
-        and moves.count(move => move.digit == solution[move.square]) == 1
+      moves.all(move => move.number == solution[move.square] or @is_dead_end(move))
+        and moves.count(move => move.number == solution[move.square]) == 1
     }) else return self
 
     for move in ways {
-      if move.digit == solution[move.square] { @cells[move.square] = move.digit }
+      if move.number == solution[move.square] { @cells[move.square] = move.number }
     }
   }
 }
@@ -58,7 +59,7 @@ pub fn Sheet.is_dead_end(self, supposed: Move) -> Bool {
 }
 
 fn Sheet.after(take self, move: Move) -> Sheet {
-  @cells[move.square] = move.digit
+  @cells[move.square] = move.number
   self
 }
 
@@ -72,16 +73,17 @@ pub fn Sheet.choices(self, square: Int, grade: Grade) -> List<List<Move>> {
   if digit == 0 {
     gap = @spread(square, other => @cells[other] == 0)
     if gap.size > if grade is :easy { 2 } else { 9 } { return [] }
-    numbers = List.filled_by(9, at => Move { square, digit: at + 1 })
-    return [numbers.filter(move => @fits(move) and @room(move, none).size >= move.digit)]
+    numbers = List.filled_by(9, at => Move { square, number: at + 1 })
+    return [numbers.filter(move => @fits(move) and @room(move, none).size >= move.number)]
   }
 
-  known = Move { square, digit }
+  known = Move { square, number: digit }
   pond = @pond(known)
   if pond.size == digit { return [] }
 
   room = @room(known, none)
-  blanks = room.filter(other => @cells[other] == 0).map(other => Move { square: other, digit })
+  blanks =
+    room.filter(other => @cells[other] == 0).map(other => Move { square: other, number: digit })
   ways_to_grow = blanks.filter(move => @beside(move.square).any(other => pond.has(other)))
   if grade is :easy { return [ways_to_grow] }
   if room.size < digit { return [[]] }
@@ -94,21 +96,22 @@ pub fn Sheet.choices(self, square: Int, grade: Grade) -> List<List<Move>> {
 
 // After the supposed move, at most eight forced ones lead to a square that has no choices.
 pub fn Sheet.is_refuted(take self, supposed: Move, forced: [Move]) -> Bool {
-  @cells[supposed.square] = supposed.digit
+  @cells[supposed.square] = supposed.number
   for move in forced {
     if not @all_choices().has([move]) { return false }
-    @cells[move.square] = move.digit
+    @cells[move.square] = move.number
   }
 
   forced.size <= 8 and @all_choices().has([])
 }
 
 fn Sheet.pond(self, move: Move) -> List<Int> {
-  @spread(move.square, other => @cells[other] == move.digit)
+  @spread(move.square, other => @cells[other] == move.number)
 }
 
 fn Sheet.fits(self, move: Move) -> Bool {
-  @cells[move.square] == move.digit or (@cells[move.square] == 0 and @pond(move).size <= move.digit)
+  @cells[move.square] == move.number
+    or (@cells[move.square] == 0 and @pond(move).size <= move.number)
 }
 
 fn Sheet.room(self, move: Move, without: Int?) -> List<Int> {

@@ -1,7 +1,8 @@
 // Finds a puzzle's solutions by trial and error, which no reader is expected to do.
 import ./board { Board }
 import ./budget { Budget, max_work }
-import ./sketch { Guess, Sketch }
+import ./move { Move }
+import ./sketch { Sketch }
 
 // The solutions that were found, which are at most two, and whether there are no others.
 pub data Findings { solutions: List<List<Int>>, is_complete: Bool }
@@ -106,16 +107,16 @@ fn Search.around(self, square: Int) -> List<Int> { @clues.grid.neighbors[square]
 // Grows a pond or fills a small pocket, wherever there has been the most trouble, so that a dead
 // end isn't found again under each guess about some other place. Failing that, it starts a hidden
 // lake, as small as it may be. Returns none if the sketch is full. A poor guess only costs time.
-fn Search.pick(edit self, sketch: Sketch) -> Guess? {
+fn Search.pick(edit self, sketch: Sketch) -> Move? {
   claim @clues == old @clues and @found == old @found
   claim if result is none { not sketch.cells.has(none) }
 
   @budget.spend(sketch.cells.size)
-  var best: Guess? = none, most_trouble = -1
+  var best: Move? = none, most_trouble = -1
   for square, cell in sketch.cells {
     if cell is some(number) {
       for next in sketch.grid.neighbors[square] {
-        guess = Guess { square: next, number }
+        guess = Move { square: next, number }
         trouble = @trouble[square] + @trouble[next]
         if trouble > most_trouble and sketch.is_blank(next) and sketch.allows(guess) {
           (best, most_trouble) = (guess, trouble)
@@ -131,7 +132,7 @@ fn Search.pick(edit self, sketch: Sketch) -> Guess? {
 
   if best is not none { return best }
 
-  var guess = Guess { square: try sketch.cells.find(none), number: 1 }
+  var guess = Move { square: try sketch.cells.find(none), number: 1 }
   while not sketch.allows(guess) { guess.number += 1 }
   guess
 }

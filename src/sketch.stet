@@ -2,6 +2,7 @@
 import ./board { Board }
 import ./grid { Grid }
 import ./lemmas
+import ./move { Move }
 import ./rules { is_solution, max_digit }
 
 pub type Sketch {
@@ -11,15 +12,10 @@ pub type Sketch {
 }
   claim @cells.size == @grid.area() and @barred.size == @grid.area()
 
-// Like a Move, but its number may be ten or more.
-pub data Guess { square: Int, number: Int }
-
-pub spec fn Guess.is_in(self, numbers: [Int]) -> Bool { numbers.get(@square) == @number }
-
 pub spec fn Sketch.is_solved_by(self, numbers: [Int]) -> Bool {
   is_solution(@grid, numbers)
     and numbers.size == @cells.size
-    and every square, number in numbers { @allows(Guess { square, number }) }
+    and every square, number in numbers { @allows(Move { square, number }) }
 }
 
 pub fn Sketch.of(board: Board) -> Sketch {
@@ -45,76 +41,76 @@ pub fn Sketch.numbers(self) -> List<Int> {
 
 pub fn Sketch.is_blank(self, square: Int) -> Bool { @cells[square] is none }
 
-pub fn Sketch.allows(self, guess: Guess) -> Bool {
-  if @cells[guess.square] is some(number) { return number == guess.number }
-  not @barred[guess.square].has(guess.number)
+pub fn Sketch.allows(self, move: Move) -> Bool {
+  if @cells[move.square] is some(number) { return number == move.number }
+  not @barred[move.square].has(move.number)
 }
 
-pub fn Sketch.write(edit self, guess: Guess) {
+pub fn Sketch.write(edit self, move: Move) {
   claim every numbers: List<Int> {
-    if (old self).is_solved_by(numbers) and guess.is_in(numbers) { @is_solved_by(numbers) }
+    if (old self).is_solved_by(numbers) and move.is_in(numbers) { @is_solved_by(numbers) }
   }
 
-  @cells[guess.square] = guess.number
+  @cells[move.square] = move.number
 }
 
-pub fn Sketch.bar(edit self, guess: Guess) {
+pub fn Sketch.bar(edit self, move: Move) {
   claim every numbers: List<Int> {
-    if (old self).is_solved_by(numbers) and not guess.is_in(numbers) { @is_solved_by(numbers) }
+    if (old self).is_solved_by(numbers) and not move.is_in(numbers) { @is_solved_by(numbers) }
   }
 
-  @barred[guess.square].push(guess.number)
+  @barred[move.square].push(move.number)
 }
 
-// Returns the guesses that would overfill a square's pond, and aren't yet barred.
-pub fn Sketch.overflows(self, square: Int) -> List<Guess> {
+// Returns the moves that would overfill a square's pond, and aren't yet barred.
+pub fn Sketch.overflows(self, square: Int) -> List<Move> {
   claim every numbers: List<Int> {
-    every guess in result { not (@is_solved_by(numbers) and guess.is_in(numbers)) }
+    every move in result { not (@is_solved_by(numbers) and move.is_in(numbers)) }
   }
 
   number = @cells[square] else return []
-  @grid.shore(@pond(Guess { square, number }))
-    .map(beside => Guess { square: beside, number })
-    .filter(guess => @is_blank(guess.square) and @allows(guess) and @pond(guess).size > number)
+  @grid.shore(@pond(Move { square, number }))
+    .map(beside => Move { square: beside, number })
+    .filter(move => @is_blank(move.square) and @allows(move) and @pond(move).size > number)
 }
 
-// Returns guesses of which every solution has at least one, or none if a square tells nothing.
-pub fn Sketch.choices(self, square: Int) -> List<Guess>? {
-  claim if result is some(guesses) { @is_exhaustive(guesses) }
+// Returns moves of which every solution has at least one, or none if a square tells nothing.
+pub fn Sketch.choices(self, square: Int) -> List<Move>? {
+  claim if result is some(moves) { @is_exhaustive(moves) }
 
   number = @cells[square] else return @pocket_fillings(square)
-  known = Guess { square, number }
+  known = Move { square, number }
   size = @pond(known).size
   if size > number { return [] }
   if size == number { return none }
 
   room = @room(known) else return []
   for dam in room {
-    if @is_blank(dam) and @room(known, dam) is none { return [Guess { square: dam, number }] }
+    if @is_blank(dam) and @room(known, dam) is none { return [Move { square: dam, number }] }
   }
 
   none
 }
 
-spec fn Sketch.is_exhaustive(self, guesses: [Guess]) -> Bool {
+spec fn Sketch.is_exhaustive(self, moves: [Move]) -> Bool {
   every numbers: List<Int> {
     if @is_solved_by(numbers) {
-      any guess in guesses { guess.is_in(numbers) }
+      any move in moves { move.is_in(numbers) }
     }
   }
 }
 
 // A large pocket allows too many numbers to be worth listing, until as many have been barred.
-fn Sketch.pocket_fillings(self, square: Int) -> List<Guess>? {
-  claim if result is some(guesses) { @is_exhaustive(guesses) }
+fn Sketch.pocket_fillings(self, square: Int) -> List<Move>? {
+  claim if result is some(moves) { @is_exhaustive(moves) }
 
   max_area = max(max_digit, @barred[square].size)
   pocket = @grid.flood(square, max_area + 1, other => @is_blank(other))
   if pocket.size > max_area { return none }
 
   @areas_for(square, pocket)
-    .map(number => Guess { square, number })
-    .filter(guess => @allows(guess) and @room(guess) is not none)
+    .map(number => Move { square, number })
+    .filter(move => @allows(move) and @room(move) is not none)
 }
 
 // A blank square's lake is inside its pocket, or comes in from the pocket's shore.
@@ -146,43 +142,43 @@ fn Sketch.areas_for(self, square: Int, pocket: [Int]) -> List<Int> {
   areas
 }
 
-// As for a Board, this is what's known of a guess's lake, up to one square too many.
-fn Sketch.pond(self, guess: Guess) -> List<Int> {
+// As for a Board, this is what's known of a move's lake, up to one square too many.
+fn Sketch.pond(self, move: Move) -> List<Int> {
   claim every numbers: List<Int> {
-    if @is_solved_by(numbers) and guess.is_in(numbers) { result.size <= guess.number }
+    if @is_solved_by(numbers) and move.is_in(numbers) { result.size <= move.number }
   }
 
-  pond = @grid.flood(guess.square, guess.number + 1, square => @cells[square] == guess.number)
+  pond = @grid.flood(move.square, move.number + 1, square => @cells[square] == move.number)
   prove every numbers: List<Int> {
-    if @is_solved_by(numbers) and guess.is_in(numbers) { pond.size <= guess.number }
+    if @is_solved_by(numbers) and move.is_in(numbers) { pond.size <= move.number }
   } by {
-    lemmas.pond_is_within_lake(@grid, numbers, guess.square, pond)
+    lemmas.pond_is_within_lake(@grid, numbers, move.square, pond)
   }
 
   pond
 }
 
-// Returns squares that a guess's lake could spread over without using `dam`, or none if there are
+// Returns squares that a move's lake could spread over without using `dam`, or none if there are
 // too few. Overflows are barred beforehand, so this is much quicker than a Board's.
-fn Sketch.room(self, guess: Guess, dam: Int? = none) -> List<Int>? {
+fn Sketch.room(self, move: Move, dam: Int? = none) -> List<Int>? {
   claim every numbers: List<Int> {
-    if result is none and @is_solved_by(numbers) and guess.is_in(numbers) {
-      dam is some(square) and Guess { ..guess, square }.is_in(numbers)
+    if result is none and @is_solved_by(numbers) and move.is_in(numbers) {
+      dam is some(square) and Move { ..move, square }.is_in(numbers)
     }
   }
 
-  room = @grid.flood(guess.square, guess.number, square => {
-    square != dam and @allows(Guess { ..guess, square })
+  room = @grid.flood(move.square, move.number, square => {
+    square != dam and @allows(Move { ..move, square })
   })
 
-  if room.size >= guess.number { return room }
+  if room.size >= move.number { return room }
 
   prove every numbers: List<Int> {
-    if @is_solved_by(numbers) and guess.is_in(numbers) {
-      dam is some(square) and Guess { ..guess, square }.is_in(numbers)
+    if @is_solved_by(numbers) and move.is_in(numbers) {
+      dam is some(square) and Move { ..move, square }.is_in(numbers)
     }
   } by {
-    lemmas.lake_spills_out(@grid, numbers, guess.square, room)
+    lemmas.lake_spills_out(@grid, numbers, move.square, room)
   }
 
   none

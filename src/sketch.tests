@@ -2,8 +2,8 @@ import ./samples
 
 fn sketch(rows: Str) -> Sketch { Sketch.of(samples.board(rows)) }
 
-fn pairs(guesses: List<Guess>?) -> List<(Int, Int)>? {
-  (try guesses).map(guess => (guess.square, guess.number))
+fn pairs(moves: List<Move>?) -> List<(Int, Int)>? {
+  (try moves).map(move => (move.square, move.number))
 }
 
 test "a finished lake overflows at its whole shore, and two ponds where they'd merge too far" {
@@ -15,9 +15,9 @@ test "a finished lake overflows at its whole shore, and two ponds where they'd m
 test "a barred square is no room for a lake" {
   var row = sketch("..3..")
   expect row.choices(2) is none
-  row.bar(Guess { square: 4, number: 3 })
+  row.bar(Move { square: 4, number: 3 })
   expect pairs(row.choices(2)) == [(1, 3)]
-  row.bar(Guess { square: 1, number: 3 })
+  row.bar(Move { square: 1, number: 3 })
   expect row.choices(2)?.size == 0
 }
 
@@ -31,11 +31,11 @@ test "a number of ten or more can be forced, once enough others are barred" {
   var canal = sketch("...........")
   for number in 1..=10 {
     expect canal.choices(0) is none
-    canal.bar(Guess { square: 0, number })
+    canal.bar(Move { square: 0, number })
   }
 
-  canal.bar(Guess { square: 0, number: 12 })
+  canal.bar(Move { square: 0, number: 12 })
   expect pairs(canal.choices(0)) == [(0, 11)]
-  canal.write(Guess { square: 0, number: 11 })
+  canal.write(Move { square: 0, number: 11 })
   expect pairs(canal.choices(0)) == [(1, 11)]
 }

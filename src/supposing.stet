@@ -1,6 +1,7 @@
 // The hard grade's reasoning, as far as the quick solver and the full one share it.
-import ./board { Board, Move }
+import ./board { Board }
 import ./choices { is_exhaustive }
+import ./move { Move }
 
 // Follows suppositions on a board. The solvers differ in which dead ends they can see.
 pub trait Supposer {

@@ -2,6 +2,7 @@ import random
 import ./grade { Grade }
 import ./grid { Grid, Side }
 import ./model
+import ./move { Move }
 import ./reader
 import ./rules { Digit }
 import ./samples
@@ -110,7 +111,7 @@ test "a true clue never makes a puzzle harder" {
     grade = grade_of(clues) else continue
     for square, number in solution {
       var more = copy clues
-      more.write(board.Move { square, digit: number })
+      more.write(Move { square, number })
       expect grade_of(more) is some(after) and Int(after) <= Int(grade)
     }
   }
