@@ -1,4 +1,5 @@
-// A grid that's partly filled in, and how its lakes can grow, merge or be shut in.
+// A grid that's partly filled in with digits, as a reader sees it.
+import ./chart { Chart }
 import ./grid { Grid }
 import ./lemmas
 import ./move { Move }
@@ -7,10 +8,21 @@ import ./rules { Digit, is_solution }
 pub type Board { pub readonly grid: Frozen<Grid>, pub readonly cells: List<Digit?> }
   claim @cells.size == @grid.area()
 
-// A solution keeps what's written on the board. Its other lakes may be anywhere, and of any size.
-pub spec fn Board.is_solved_by(self, numbers: [Int]) -> Bool {
-  is_solution(@grid, numbers) and numbers.size == @cells.size and every square, cell in @cells {
-    if cell is some(digit) { numbers[square] == digit }
+pub Board is Chart {
+  fn grid(self) -> read Grid { @grid }
+
+  fn number_at(self, square: Int) -> Int? { @cells[square] }
+
+  spec fn is_solved_by(self, numbers: [Int]) -> Bool {
+    is_solution(@grid, numbers) and numbers.size == @cells.size and every square, cell in @cells {
+      if cell is some(digit) { numbers[square] == digit }
+    }
+  }
+
+  // Returns false if the square has another number, or if the move would overfill a lake.
+  fn fits(self, move: Move) -> Bool {
+    if @cells[move.square] is some(digit) { return digit == move.number }
+    @pond(move).size <= move.number
   }
 }
 
@@ -41,68 +53,11 @@ pub fn Board.write(edit self, move: Move) {
 
 pub fn Board.erase(edit self, square: Int) { @cells[square] = none }
 
-pub fn Board.is_blank(self, square: Int) -> Bool { @cells[square] is none }
-
-// A pond is the part of a lake that's known so far. This returns the one that a move would be in,
-// after merging with the equal numbers around it. It stops at one square too many.
-pub fn Board.pond(self, move: Move) -> List<Int> {
-  claim result.has(move.square)
-  claim every numbers: List<Int> {
-    if @is_solved_by(numbers) and move.is_in(numbers) { result.size <= move.number }
-  }
-
-  pond = @grid.flood(move.square, move.number + 1, square => @cells[square] == move.number)
-  prove every numbers: List<Int> {
-    if @is_solved_by(numbers) and move.is_in(numbers) { pond.size <= move.number }
-  } by {
-    lemmas.pond_is_within_lake(@grid, numbers, move.square, pond)
-  }
-
-  pond
-}
-
 // All of a pond's squares tell the same, so it's enough to look at its first.
 pub fn Board.is_worth_a_look(self, square: Int) -> Bool {
   digit = @cells[square] else return true
   pond = @pond(Move { square, number: digit })
   pond.size < digit and pond.min() == square
-}
-
-// Returns false if the square has another number, or if the move would overfill a lake.
-pub fn Board.fits(self, move: Move) -> Bool {
-  claim every numbers: List<Int> {
-    if @is_solved_by(numbers) and move.is_in(numbers) { result }
-  }
-
-  if @cells[move.square] is some(digit) { return digit == move.number }
-  @pond(move).size <= move.number
-}
-
-// Returns squares that a move's lake could spread over without using `dam`, or none if there are
-// too few of them, so that the lake would be shut in.
-pub fn Board.room(self, move: Move, dam: Int? = none) -> List<Int>? {
-  claim every numbers: List<Int> {
-    if result is none and @is_solved_by(numbers) and move.is_in(numbers) {
-      dam is some(square) and Move { ..move, square }.is_in(numbers)
-    }
-  }
-
-  room = @grid.flood(
-    move.square,
-    move.number,
-    square => square != dam and @fits(Move { ..move, square }),
-  )
-  if room.size >= move.number { return room }
-
-  prove every numbers: List<Int> {
-    if @is_solved_by(numbers) and move.is_in(numbers) {
-      dam is some(square) and Move { ..move, square }.is_in(numbers)
-    }
-  } by {
-    lemmas.lake_spills_out(@grid, numbers, move.square, room)
-  }
-
-  none
 }
 
 // These squares are a whole lake of the solution, and none of them has a clue.

@@ -1,5 +1,6 @@
 // What a reader can tell by looking at one square.
 import ./board { Board }
+import ./chart { Chart }
 import ./lemmas { lake_spills_out, spills_out }
 import ./move { Move }
 import ./rules { Digit, max_digit }

@@ -1,5 +1,6 @@
 // Draws one grid as SVG. Lengths are in tenths of a millimeter.
 import markup
+import ./chart { Chart }
 import ./grid { Grid }
 import ./puzzle { Puzzle }
 

@@ -3,6 +3,7 @@
 import random { Rng }
 import ./attempt { Attempt }
 import ./board { Board }
+import ./chart { Chart }
 import ./divide
 import ./grade { Grade }
 import ./grid { Grid }

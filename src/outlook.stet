@@ -2,6 +2,7 @@
 // end, a move stays forced whatever else is written, so only nearby squares need another look.
 import ./board { Board }
 import ./budget { Budget }
+import ./chart { Chart }
 import ./choices
 import ./move { Move }
 import ./rules { max_digit }

@@ -1,4 +1,5 @@
 import random
+import ./chart { Chart }
 import ./grid { Grid, Side }
 import ./reader
 import ./samples

@@ -1,4 +1,5 @@
 import random
+import ./chart { Chart }
 import ./divide
 import ./grid { Grid }
 import ./maker

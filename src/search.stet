@@ -1,6 +1,7 @@
 // Finds a puzzle's solutions by trial and error, which no reader is expected to do.
 import ./board { Board }
 import ./budget { Budget, max_work }
+import ./chart { Chart }
 import ./move { Move }
 import ./sketch { Sketch }
 
@@ -118,7 +119,7 @@ fn Search.pick(edit self, sketch: Sketch) -> Move? {
       for next in sketch.grid.neighbors[square] {
         guess = Move { square: next, number }
         trouble = @trouble[square] + @trouble[next]
-        if trouble > most_trouble and sketch.is_blank(next) and sketch.allows(guess) {
+        if trouble > most_trouble and sketch.is_blank(next) and sketch.fits(guess) {
           (best, most_trouble) = (guess, trouble)
         }
       }
@@ -133,7 +134,7 @@ fn Search.pick(edit self, sketch: Sketch) -> Move? {
   if best is not none { return best }
 
   var guess = Move { square: try sketch.cells.find(none), number: 1 }
-  while not sketch.allows(guess) { guess.number += 1 }
+  while not sketch.fits(guess) { guess.number += 1 }
   guess
 }
 

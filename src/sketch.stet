@@ -1,5 +1,6 @@
 // A board as the search sees it. It can hold a number of any size, and note where one can't go.
 import ./board { Board }
+import ./chart { Chart }
 import ./grid { Grid }
 import ./lemmas
 import ./move { Move }
@@ -12,10 +13,29 @@ pub type Sketch {
 }
   claim @cells.size == @grid.area() and @barred.size == @grid.area()
 
-pub spec fn Sketch.is_solved_by(self, numbers: [Int]) -> Bool {
-  is_solution(@grid, numbers)
-    and numbers.size == @cells.size
-    and every square, number in numbers { @allows(Move { square, number }) }
+pub Sketch is Chart {
+  fn grid(self) -> read Grid { @grid }
+
+  fn number_at(self, square: Int) -> Int? { @cells[square] }
+
+  spec fn is_solved_by(self, numbers: [Int]) -> Bool {
+    is_solution(@grid, numbers)
+      and numbers.size == @cells.size
+      and every square, number in numbers {
+        if @cells[square] is some(written) {
+          number == written
+        } else {
+          not @barred[square].has(number)
+        }
+      }
+  }
+
+  // This differs from a Board's for speed. The search bars a move that would overfill a lake as it
+  // goes, so no pond has to be measured here.
+  fn fits(self, move: Move) -> Bool {
+    if @cells[move.square] is some(number) { return number == move.number }
+    not @barred[move.square].has(move.number)
+  }
 }
 
 pub fn Sketch.of(board: Board) -> Sketch {
@@ -37,13 +57,6 @@ pub fn Sketch.numbers(self) -> List<Int> {
   }
 
   @cells.map(cell => cell else panic("the sketch is full"))
-}
-
-pub fn Sketch.is_blank(self, square: Int) -> Bool { @cells[square] is none }
-
-pub fn Sketch.allows(self, move: Move) -> Bool {
-  if @cells[move.square] is some(number) { return number == move.number }
-  not @barred[move.square].has(move.number)
 }
 
 pub fn Sketch.write(edit self, move: Move) {
@@ -71,7 +84,7 @@ pub fn Sketch.overflows(self, square: Int) -> List<Move> {
   number = @cells[square] else return []
   @grid.shore(@pond(Move { square, number }))
     .map(beside => Move { square: beside, number })
-    .filter(move => @is_blank(move.square) and @allows(move) and @pond(move).size > number)
+    .filter(move => @is_blank(move.square) and @fits(move) and @pond(move).size > number)
 }
 
 // Returns moves of which every solution has at least one, or none if a square tells nothing.
@@ -110,7 +123,7 @@ fn Sketch.pocket_fillings(self, square: Int) -> List<Move>? {
 
   @areas_for(square, pocket)
     .map(number => Move { square, number })
-    .filter(move => @allows(move) and @room(move) is not none)
+    .filter(move => @fits(move) and @room(move) is not none)
 }
 
 // A blank square's lake is inside its pocket, or comes in from the pocket's shore.
@@ -140,46 +153,4 @@ fn Sketch.areas_for(self, square: Int, pocket: [Int]) -> List<Int> {
   }
 
   areas
-}
-
-// As for a Board, this is what's known of a move's lake, up to one square too many.
-fn Sketch.pond(self, move: Move) -> List<Int> {
-  claim every numbers: List<Int> {
-    if @is_solved_by(numbers) and move.is_in(numbers) { result.size <= move.number }
-  }
-
-  pond = @grid.flood(move.square, move.number + 1, square => @cells[square] == move.number)
-  prove every numbers: List<Int> {
-    if @is_solved_by(numbers) and move.is_in(numbers) { pond.size <= move.number }
-  } by {
-    lemmas.pond_is_within_lake(@grid, numbers, move.square, pond)
-  }
-
-  pond
-}
-
-// Returns squares that a move's lake could spread over without using `dam`, or none if there are
-// too few. Overflows are barred beforehand, so this is much quicker than a Board's.
-fn Sketch.room(self, move: Move, dam: Int? = none) -> List<Int>? {
-  claim every numbers: List<Int> {
-    if result is none and @is_solved_by(numbers) and move.is_in(numbers) {
-      dam is some(square) and Move { ..move, square }.is_in(numbers)
-    }
-  }
-
-  room = @grid.flood(move.square, move.number, square => {
-    square != dam and @allows(Move { ..move, square })
-  })
-
-  if room.size >= move.number { return room }
-
-  prove every numbers: List<Int> {
-    if @is_solved_by(numbers) and move.is_in(numbers) {
-      dam is some(square) and Move { ..move, square }.is_in(numbers)
-    }
-  } by {
-    lemmas.lake_spills_out(@grid, numbers, move.square, room)
-  }
-
-  none
 }
