@@ -26,6 +26,16 @@ pub trait Chart {
     }
 }
 
+// Every solution has at least one of these moves. So a single move is forced, and an empty list
+// means that there's no solution.
+pub spec fn Chart.is_exhaustive(self, moves: [Move]) -> Bool {
+  every numbers: List<Int> {
+    if @is_solved_by(numbers) {
+      any move in moves { move.is_in(numbers) }
+    }
+  }
+}
+
 pub fn Chart.is_blank(self, square: Int) -> Bool { @number_at(square) is none }
 
 // A pond is the part of a lake that's known so far. This returns the one that a move would be in,
@@ -69,4 +79,77 @@ pub fn Chart.room(self, move: Move, dam: Int? = none) -> List<Int>? {
   }
 
   none
+}
+
+// A strait is a blank square without which a move's lake would be shut in.
+pub fn Chart.is_strait(self, move: Move, square: Int) -> Bool {
+  claim every numbers: List<Int> {
+    if result and @is_solved_by(numbers) and move.is_in(numbers) {
+      Move { ..move, square }.is_in(numbers)
+    }
+  }
+
+  @is_blank(square) and @room(move, dam: square) is none
+}
+
+// Returns the move into a pond's first strait as its only choice, or no choices if it's shut in
+// already. The result is none if it has room, and no strait.
+pub fn Chart.first_strait(self, known: Move) -> List<Move>? {
+  require @number_at(known.square) == known.number
+  claim if result is some(moves) { @is_exhaustive(moves) }
+
+  room = @room(known) else return []
+  for square in room {
+    if @is_strait(known, square) { return [Move { ..known, square }] }
+  }
+
+  none
+}
+
+// A pocket is a group of blank squares that numbers have shut in. This returns the numbers that one
+// of its squares could hold, or none if it has more than `max_area` squares.
+pub fn Chart.pocket_fillings(self, square: Int, max_area: Int) -> List<Move>? {
+  claim if result is some(moves) { @is_exhaustive(moves) }
+
+  pocket = @grid().flood(square, max_area + 1, other => @is_blank(other))
+  if pocket.size > max_area { return none }
+
+  @areas_for(square, pocket).map(number => Move { square, number }).filter(move => @has_room(move))
+}
+
+fn Chart.has_room(self, move: Move) -> Bool {
+  claim every numbers: List<Int> {
+    if @is_solved_by(numbers) and move.is_in(numbers) { result }
+  }
+
+  @fits(move) and @room(move) is not none
+}
+
+// A blank square's lake is inside its pocket, or comes in from the pocket's shore.
+fn Chart.areas_for(self, square: Int, pocket: [Int]) -> List<Int> {
+  proved require pocket.has(square) and every a in pocket {
+    @grid().has(a) and every b in @grid().neighbors[a] { pocket.has(b) or not @is_blank(b) }
+  }
+
+  claim every numbers: List<Int> {
+    if @is_solved_by(numbers) { result.has(numbers[square]) }
+  }
+
+  var areas = List.filled_by(pocket.size, at => at + 1)
+  shore = @grid().shore(pocket)
+  for at, other in shore {
+    invariant every seen in shore[..at] {
+      if @number_at(seen) is some(number) { areas.has(number) }
+    }
+
+    if @number_at(other) is some(number) { areas.push_unique(number) }
+  }
+
+  prove every numbers: List<Int> {
+    if @is_solved_by(numbers) { areas.has(numbers[square]) }
+  } by {
+    if numbers[square] > pocket.size { lemmas.lake_spills_out(@grid(), numbers, square, pocket) }
+  }
+
+  areas
 }

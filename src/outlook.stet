@@ -76,7 +76,7 @@ fn forced_at(board: Board, square: Int, edit budget: Budget) -> List<Move>? {
 
   if board.cells[square] is some(digit) {
     budget.spend(digit * digit)
-    return choices.straits(board, Move { square, number: digit })
+    return choices.every_strait(board, Move { square, number: digit })
   }
 
   fillings = choices.by_counting(board, square) else return []

@@ -5,7 +5,8 @@
 // just one chain of moves from a supposition. The maker relies on it, so a change to what it finds
 // changes the puzzles that each seed makes.
 import ./board { Board }
-import ./choices { is_exhaustive }
+import ./chart { Chart }
+import ./choices
 import ./grade { Grade, max_chain }
 import ./move { Move }
 import ./supposing { Supposer }
@@ -45,7 +46,7 @@ pub fn advance(edit board: Board, squares: [Int], grade: Grade) -> Bool {
 }
 
 fn choices_at(board: Board, square: Int, grade: Grade) -> List<Move>? {
-  claim if result is some(moves) { is_exhaustive(board, moves) }
+  claim if result is some(moves) { board.is_exhaustive(moves) }
 
   match grade {
     :easy => choices.at_a_glance(board, square)

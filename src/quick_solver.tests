@@ -1,5 +1,4 @@
 import random
-import ./chart { Chart }
 import ./divide
 import ./grid { Grid }
 import ./maker

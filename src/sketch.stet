@@ -2,7 +2,6 @@
 import ./board { Board }
 import ./chart { Chart }
 import ./grid { Grid }
-import ./lemmas
 import ./move { Move }
 import ./rules { is_solution, max_digit }
 
@@ -91,66 +90,12 @@ pub fn Sketch.overflows(self, square: Int) -> List<Move> {
 pub fn Sketch.choices(self, square: Int) -> List<Move>? {
   claim if result is some(moves) { @is_exhaustive(moves) }
 
-  number = @cells[square] else return @pocket_fillings(square)
+  // A large pocket allows too many numbers to be worth listing, until as many have been barred.
+  number = @cells[square] else return @pocket_fillings(square, max(max_digit, @barred[square].size))
   known = Move { square, number }
   size = @pond(known).size
   if size > number { return [] }
   if size == number { return none }
 
-  room = @room(known) else return []
-  for dam in room {
-    if @is_blank(dam) and @room(known, dam) is none { return [Move { square: dam, number }] }
-  }
-
-  none
-}
-
-spec fn Sketch.is_exhaustive(self, moves: [Move]) -> Bool {
-  every numbers: List<Int> {
-    if @is_solved_by(numbers) {
-      any move in moves { move.is_in(numbers) }
-    }
-  }
-}
-
-// A large pocket allows too many numbers to be worth listing, until as many have been barred.
-fn Sketch.pocket_fillings(self, square: Int) -> List<Move>? {
-  claim if result is some(moves) { @is_exhaustive(moves) }
-
-  max_area = max(max_digit, @barred[square].size)
-  pocket = @grid.flood(square, max_area + 1, other => @is_blank(other))
-  if pocket.size > max_area { return none }
-
-  @areas_for(square, pocket)
-    .map(number => Move { square, number })
-    .filter(move => @fits(move) and @room(move) is not none)
-}
-
-// A blank square's lake is inside its pocket, or comes in from the pocket's shore.
-fn Sketch.areas_for(self, square: Int, pocket: [Int]) -> List<Int> {
-  proved require pocket.has(square) and every a in pocket {
-    @grid.has(a) and every b in @grid.neighbors[a] { pocket.has(b) or not @is_blank(b) }
-  }
-
-  claim every numbers: List<Int> {
-    if @is_solved_by(numbers) { result.has(numbers[square]) }
-  }
-
-  var areas = List.filled_by(pocket.size, at => at + 1)
-  shore = @grid.shore(pocket)
-  for at, other in shore {
-    invariant every seen in shore[..at] {
-      if @cells[seen] is some(number) { areas.has(number) }
-    }
-
-    if @cells[other] is some(number) { areas.push_unique(number) }
-  }
-
-  prove every numbers: List<Int> {
-    if @is_solved_by(numbers) { areas.has(numbers[square]) }
-  } by {
-    if numbers[square] > pocket.size { lemmas.lake_spills_out(@grid, numbers, square, pocket) }
-  }
-
-  areas
+  @first_strait(known)
 }

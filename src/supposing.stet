@@ -1,6 +1,7 @@
 // The hard grade's reasoning, as far as the quick solver and the full one share it.
 import ./board { Board }
-import ./choices { is_exhaustive }
+import ./chart { Chart }
+import ./choices
 import ./move { Move }
 
 // Follows suppositions on a board. The solvers differ in which dead ends they can see.
@@ -17,7 +18,7 @@ pub trait Supposer {
 // Tries each choice at a square, and drops the dead ends. Returns none as soon as two survive.
 pub fn Supposer.survivors(edit self, square: Int) -> List<Move>? {
   claim @board() == (old self).board()
-  claim if result is some(moves) { is_exhaustive(@board(), moves) }
+  claim if result is some(moves) { @board().is_exhaustive(moves) }
 
   candidates = try choices.by_counting(@board(), square)
   var survivors = List<Move>()
