@@ -6,7 +6,7 @@ fn full_of(square: Str, width: Int, height: Int) -> Text {
   "{"{square} ".repeat(width)}\n".repeat(height)
 }
 
-test "a blank line or a heading ends a grid" {
+test "an empty line or a heading ends a grid" {
   text = "Lakes, seed 3\n1 .\n. 9\n \t\n\n3 . .\nPuzzle 9, tricky\n.\n2"
   expect puzzles(text) == [at(2, "1. .9"), at(6, "3.."), at(8, ". 2")]
 }
