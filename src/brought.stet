@@ -5,8 +5,8 @@ import system
 import ./board { Board }
 import ./reading { BadRow }
 
-// `place` is FILE:LINE, of the first row.
-pub data Entry { place: Text, clues: Board }
+// Some clues that were brought. `place` is FILE:LINE, of their first row.
+pub data Submission { place: Text, clues: Board }
 
 pub data BadFile { place: Text, problem: Text }
 
@@ -15,8 +15,8 @@ pub BadFile is Shown {
 }
 
 // Fails at the first file that can't be read, has a bad row or has no puzzle.
-pub fn read(files: [cli.FileOrDash]) -> List<Entry> {
-  var entries = List<Entry>()
+pub fn read(files: [cli.FileOrDash]) -> List<Submission> {
+  var submissions = List<Submission>()
   for file in files {
     name = file.text()
     text = if file.path() is some(path) { io.reader(path).read_all() } else { io.read_stdin() }
@@ -26,9 +26,9 @@ pub fn read(files: [cli.FileOrDash]) -> List<Entry> {
 
     if listings.is_empty() { fail BadFile { place: name, problem: "it has no puzzle" } }
     for listing in take listings {
-      entries.push(Entry { place: "{name}:{listing.line}", clues: listing.clues })
+      submissions.push(Submission { place: "{name}:{listing.line}", clues: listing.clues })
     }
   }
 
-  entries
+  submissions
 }

@@ -1,16 +1,14 @@
 import cli
-import cores
 import io
 import system
 import ./booklet { Booklet, Plan }
 import ./brought
 import ./grade { Grade }
 import ./grid { Side }
+import ./judging { Judged }
 import ./pages
 import ./plain_text
-import ./puzzle { Puzzle }
 import ./title { Title, usual_title }
-import ./verdict { Verdict }
 
 // Makes a booklet of lake puzzles (Fillomino), each with exactly one solution, and their keys.
 data Options {
@@ -70,50 +68,35 @@ fn Options.read_title(self) -> Title {
 fn main() -> u8 {
   options = cli.read<Options>("lakes") catch e { return cli.report(e) }
   title = options.read_title() catch e { return cli.report(cli.invalid("lakes", e.message)) }
-  if not options.from.is_empty() { return check_or_set(options, title) }
+  if not options.from.is_empty() { return run_on_brought(options, title) }
 
   seed = options.seed else Random.below(1_000_000_000)
   book = booklet.make(options.plans(), seed) catch e { return io.report(1, "lakes: {e}") }
   publish(book, title, options)
 }
 
-fn check_or_set(options: Options, title: Title) -> u8 {
-  entries = brought.read(options.from) catch e { return io.report(2, "lakes: {e}") }
-  verdicts = cores.map(entries, entry => Verdict.of(entry.clues))
-  warn_of_same_solutions(entries, verdicts)
-
-  var puzzles = List<Puzzle>(), report = ""
-  for at, verdict in verdicts {
-    if verdict is :fit(fit) { puzzles.push(fit) }
-    if options.check or verdict is not :fit(_) {
-      report.add("{entries[at].place}: {plain_text.describe(verdict, entries[at].clues)}")
-    }
-  }
-
-  are_all_fit = puzzles.size == entries.size
-  if options.check {
-    io.with_stdout(add => add(system.raw_name_bytes(report))) catch e {
-      return io.report(1, "lakes: {e}")
-    }
-
-    return if are_all_fit { 0 } else { 1 }
-  }
-
-  if are_all_fit { return publish(Booklet.of(puzzles), title, options) }
-  io.print_error(report.trim_end())
-  1
+fn run_on_brought(options: Options, title: Title) -> u8 {
+  submissions = brought.read(options.from) catch e { return io.report(2, "lakes: {e}") }
+  judged = judging.judge(submissions)
+  for warning in judging.same_solution_warnings(judged) { io.print_error(warning) }
+  if options.check { print_verdicts(judged) } else { publish_if_fit(judged, title, options) }
 }
 
-// One such puzzle gives the other away.
-fn warn_of_same_solutions(entries: [brought.Entry], verdicts: [Verdict]) {
-  var earliest = Map<(Side, List<Int>), Int>()  // By width and solution, which settle the height.
-  for at, verdict in verdicts {
-    :fit(fit) = verdict else continue
-    first = earliest.get_or_insert((fit.clues.grid.width, fit.solution), at)
-    if first != at {
-      io.print_error("{entries[at].place}: same solution as {entries[first].place}")
-    }
+fn print_verdicts(judged: [Judged]) -> u8 {
+  // A file's name needn't be UTF-8. In text, its odd bytes are escaped, and this puts them back.
+  report = system.raw_name_bytes(judging.report(judged))
+  io.with_stdout(add => add(report)) catch e { return io.report(1, "lakes: {e}") }
+  if judged.all(item => item.is_fit()) { 0 } else { 1 }
+}
+
+fn publish_if_fit(judged: [Judged], title: Title, options: Options) -> u8 {
+  unfit = judged.filter(item => not item.is_fit())
+  if not unfit.is_empty() {
+    io.print_error(judging.report(unfit).trim_end())
+    return 1
   }
+
+  publish(Booklet.of(judging.fit_puzzles(judged)), title, options)
 }
 
 spec fn is_retitled(shown: Booklet, made: Booklet, title: Title) -> Bool {

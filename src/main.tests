@@ -234,6 +234,15 @@ test "--check allows for a clueless lake of ten" with scenarios {
   })
 }
 
+test "a file that's given twice has the same solutions as itself" with scenarios {
+  with_tool(() => {
+    write_file("one", "3 . .\n")
+    stdout = "one:1: easy, 0 hidden\n".repeat(2)
+    expect run_command("--check --from one --from one")
+      == CommandResult { exit_code: 0, stdout, stderr: "one:1: same solution as one:1\n" }
+  })
+}
+
 test "--from sets puzzles by their true grades, with new keys" with scenarios {
   with_tool(() => {
     write_file(
