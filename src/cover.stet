@@ -4,7 +4,7 @@ import random
 import ./booklet { Booklet }
 import ./divide
 import ./drawing { Frame }
-import ./grid { Grid, Side }
+import ./grid { Grid }
 import ./layout { body, page_width }
 import ./lettering
 import ./maker
@@ -20,6 +20,10 @@ const instructions: List<Text> = [
 ]
 
 const title_size = 150
+
+// This seed's first easy 4x4 suits the caption, with one hidden lake of two squares. Another seed
+// might do as well, but would change the cover of every booklet.
+const example_seed = 2
 const small_examples = 10
 
 spec fn gives_nothing_away(book: Booklet, numbers: [Int]) -> Bool {
@@ -67,7 +71,7 @@ fn scenery(grid: Grid, book: Booklet) -> List<Int> {
   var rng = random.new(book.seed else 0)
   loop {
     numbers = divide.into_lakes(grid, edit rng)
-    if book.puzzles.all(puzzle => puzzle.solution != numbers) { return numbers }
+    if not has_solution(book, numbers) { return numbers }
   }
 }
 
@@ -75,13 +79,25 @@ fn scenery(grid: Grid, book: Booklet) -> List<Int> {
 fn example(book: Booklet) -> Puzzle {
   claim gives_nothing_away(book, result.solution)
 
-  var rng = random.new(2), attempts = 0
+  var rng = random.new(example_seed), rejected = 0
   loop {
-    // A file can hold every 4x4 solution, so for brought puzzles the example may have to grow.
-    side: Side = if book.seed is none and attempts >= small_examples { 5 } else { 4 }
-    attempts += 1
-    sample = maker.make(Grid(side, side), :easy, edit rng) else panic("this size has easy puzzles")
-    if sample.hidden_lakes().size > 1 { continue }  // The caption speaks of one.
-    if book.puzzles.all(puzzle => puzzle.solution != sample.solution) { return sample }
+    sample = maker.make(example_grid(book, rejected), :easy, edit rng)
+      else panic("this size has easy puzzles")
+    if suits_as_example(sample, book) { return sample }
+    rejected += 1
   }
+}
+
+// A file can hold every 4x4 solution, so for brought puzzles the example may have to grow.
+fn example_grid(book: Booklet, rejected: Int) -> Grid {
+  if book.seed is none and rejected >= small_examples { Grid(5, 5) } else { Grid(4, 4) }
+}
+
+// The caption speaks of just one hidden lake.
+fn suits_as_example(sample: Puzzle, book: Booklet) -> Bool {
+  sample.hidden_lakes().size == 1 and not has_solution(book, sample.solution)
+}
+
+fn has_solution(book: Booklet, numbers: [Int]) -> Bool {
+  book.puzzles.any(puzzle => puzzle.solution == numbers)
 }

@@ -47,7 +47,9 @@ fn alike(sizes: [(Side, Side)], min_square: Int) -> List<PagePlan> {
   })
 }
 
-// Plans the fewest pages that keep the grids in order, by giving each page a layout of its own.
+// Fills each page in turn, keeping the grids in order, and gives it a layout of its own. That isn't
+// always the fewest pages: no layout is roomy enough for puzzles over 20 squares wide, so they get
+// a page each, however shallow they are.
 fn packed(sizes: [(Side, Side)], min_square: Int) -> List<PagePlan> {
   var plans = List<PagePlan>(), first = 0
   while first < sizes.size {

@@ -26,7 +26,7 @@ table View | min_square: Int {
 }
 
 // A puzzle with its number in the booklet.
-data Entry { number: Int, puzzle: Puzzle }
+data NumberedPuzzle { number: Int, puzzle: Puzzle }
 
 table heading(grade: Grade) -> Str {
   :easy   => "Easy"
@@ -43,40 +43,43 @@ table advice(grade: Grade) -> Str {
 const key_advice = "Gold marks the hidden lakes, which had no clue at all. The clues are in bold."
 
 pub fn render(book: Booklet) -> Text {
-  entries =
-    List.filled_by(book.puzzles.size, at => Entry { number: at + 1, puzzle: book.puzzles[at] })
+  items = List.filled_by(book.puzzles.size, at => NumberedPuzzle {
+    number: at + 1,
+    puzzle: book.puzzles[at],
+  })
+
   var pages: List<Html> = [cover.page(book)]
-  for group in entries.chunks_by(entry => entry.puzzle.grade) {
+  for group in items.chunks_by(item => item.puzzle.grade) {
     grade = group[0].puzzle.grade
     pages += section(heading(grade), advice(grade), group, :clues)
   }
 
-  pages += section("Keys", key_advice, entries, :key)
+  pages += section("Keys", key_advice, items, :key)
   bind(pages, book)
 }
 
-// Returns as many pages as the entries need.
-fn section(name: Str, note: Str, entries: [Entry], view: View) -> List<Html> {
-  sizes = entries.map(entry => (entry.puzzle.clues.grid.width, entry.puzzle.clues.grid.height))
+// Returns as many pages as the puzzles need.
+fn section(name: Str, note: Str, items: [NumberedPuzzle], view: View) -> List<Html> {
+  sizes = items.map(item => (item.puzzle.clues.grid.width, item.puzzle.clues.grid.height))
   layout.plan_pages(sizes, view.min_square).map(plan => {
     var page: Html = """
       <text x='{body.x}' y='220' font-size='90' font-family='Georgia, serif'>{name}</text>
       <text x='{body.x}' y='295' font-size='38'>{note}</text>
 
       """
-    for position, entry in entries[plan.first..][..plan.count] {
-      grid = entry.puzzle.clues.grid
-      page.add(figure(entry, view, plan.layout.frame(position, grid.width, grid.height)))
+    for position, item in items[plan.first..][..plan.count] {
+      grid = item.puzzle.clues.grid
+      page.add(figure(item, view, plan.layout.frame(position, grid.width, grid.height)))
     }
 
     page
   })
 }
 
-fn figure(entry: Entry, view: View, frame: Frame) -> Html {
+fn figure(item: NumberedPuzzle, view: View, frame: Frame) -> Html {
   (caption, picture) = match view {
-    :clues => ("Puzzle {entry.number}", drawing.clues(entry.puzzle, frame))
-    :key => ("Key {entry.number}", drawing.key(entry.puzzle, frame))
+    :clues => ("Puzzle {item.number}", drawing.clues(item.puzzle, frame))
+    :key => ("Key {item.number}", drawing.key(item.puzzle, frame))
   }
 
   """
