@@ -10,8 +10,59 @@ fn printed(arguments: Str) -> Text {
   outcome.stdout
 }
 
+pub const seed_3 = "--text --seed 3 --width 4 --height 3 --count 1"
+
+// What those options print, below the title.
+pub const seed_3_puzzles = """
+  Puzzle 1, easy
+  .  5  4  4
+  .  .  .  4
+  1  .  .  5
+
+  Puzzle 2, medium
+  .  2  4  .
+  4  .  .  2
+  1  .  .  1
+
+  Puzzle 3, hard
+  7  1  .  7
+  .  .  .  .
+  .  .  7  2
+
+  Key 1
+  2* 5  4  4
+  2* 5  4  4
+  1  5  5  5
+
+  Key 2
+  2  2  4  2
+  4  4  4  2
+  1  2* 2* 1
+
+  Key 3
+  7  1  7  7
+  7  7  7  2
+  2* 2* 7  2
+
+  """
+
 fn headings(text: Str) -> Text {
   text.lines().filter(line => line.starts_with("Puzzle")).join("; ")
+}
+
+fn no_options() -> Options {
+  Options {
+    out: none,
+    grades: [],
+    count: none,
+    width: none,
+    height: none,
+    seed: none,
+    title: none,
+    text: false,
+    from: [],
+    check: false,
+  }
 }
 
 fn sizes(options: Options) -> List<(Int, Int)> {
@@ -100,19 +151,7 @@ test "a file that can't be saved is an error" with scenarios {
 }
 
 test "a grade has its usual width, and a grid is square, unless the options say otherwise" {
-  options = Options {
-    out: none,
-    grades: [],
-    count: 1,
-    width: none,
-    height: none,
-    seed: none,
-    title: none,
-    text: false,
-    from: [],
-    check: false,
-  }
-
+  options = Options { ..no_options(), count: 1 }
   expect sizes(options) == [(7, 7), (9, 9), (11, 11)]
   expect sizes(Options { ..options, width: 5 }) == [(5, 5), (5, 5), (5, 5)]
   expect sizes(Options { ..options, height: 5 }) == [(7, 5), (9, 5), (11, 5)]
@@ -124,19 +163,7 @@ test "each chosen grade gets --count plans of the chosen size" (
   width: Side,
   height: Side,
 ) {
-  options = Options {
-    out: none,
-    grades,
-    count: Int(count) + 1,
-    width,
-    height,
-    seed: none,
-    title: none,
-    text: false,
-    from: [],
-    check: false,
-  }
-
+  options = Options { ..no_options(), grades, count: Int(count) + 1, width, height }
   plans = options.plans()
   for grade in Grade.all {
     wanted = if grades.is_empty() or grades.has(grade) { Int(count) + 1 } else { 0 }
@@ -156,44 +183,8 @@ test "options that are out of range are refused" with scenarios {
 
 test "--check grades the puzzles of an earlier run" with scenarios {
   with_tool(() => {
-    write_file(
-      "run.txt",
-      """
-        Lakes of the Right Size, seed 3
-
-        Puzzle 1, easy
-        .  5  4  4
-        .  .  .  4
-        1  .  .  5
-
-        Puzzle 2, medium
-        .  2  4  .
-        4  .  .  2
-        1  .  .  1
-
-        Puzzle 3, hard
-        7  1  .  7
-        .  .  .  .
-        .  .  7  2
-
-        Key 1
-        2* 5  4  4
-        2* 5  4  4
-        1  5  5  5
-
-        Key 2
-        2  2  4  2
-        4  4  4  2
-        1  2* 2* 1
-
-        Key 3
-        7  1  7  7
-        7  7  7  2
-        2* 2* 7  2
-
-        """,
-    )
-    expect printed("--text --seed 3 --width 4 --height 3 --count 1") == read_file("run.txt")
+    write_file("run.txt", "Lakes of the Right Size, seed 3\n\n{seed_3_puzzles}")
+    expect printed(seed_3) == read_file("run.txt")
     expect printed("--check --from run.txt")
       == "run.txt:4: easy, 1 hidden\nrun.txt:9: medium, 1 hidden\nrun.txt:14: hard, 1 hidden\n"
   })
@@ -386,41 +377,8 @@ test "options that don't go with --from or --check are refused" with scenarios {
 
 test "--title heads a seed's booklet" with scenarios {
   with_tool(() => {
-    expect printed("--text --seed 3 --width 4 --height 3 --count 1 --title 'Puzzles for June'")
-      == """
-        Puzzles for June, seed 3
-
-        Puzzle 1, easy
-        .  5  4  4
-        .  .  .  4
-        1  .  .  5
-
-        Puzzle 2, medium
-        .  2  4  .
-        4  .  .  2
-        1  .  .  1
-
-        Puzzle 3, hard
-        7  1  .  7
-        .  .  .  .
-        .  .  7  2
-
-        Key 1
-        2* 5  4  4
-        2* 5  4  4
-        1  5  5  5
-
-        Key 2
-        2  2  4  2
-        4  4  4  2
-        1  2* 2* 1
-
-        Key 3
-        7  1  7  7
-        7  7  7  2
-        2* 2* 7  2
-
-        """
+    expect printed("{seed_3} --title 'Puzzles for June'")
+      == "Puzzles for June, seed 3\n\n{seed_3_puzzles}"
   })
 }
 
@@ -555,10 +513,7 @@ test "a puzzle that needs eight forced moves is hard, and one that needs nine is
 
 test "a puzzle that's joined to a booklet's last key is refused, and not lost" with scenarios {
   with_tool(() => {
-    write_file(
-      "joined.txt",
-      printed("--text --seed 3 --width 4 --height 3 --count 1") + "1 2 2\n. . .\n",
-    )
+    write_file("joined.txt", printed(seed_3) + "1 2 2\n. . .\n")
     outcome = run_command("--text --from joined.txt")
     expect outcome.exit_code == 2 and outcome.stdout == ""
     expect outcome.stderr.contains("joined.txt:33:") and outcome.stderr.contains("taken for a key")
