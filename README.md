@@ -83,7 +83,7 @@ The proofs rest on the rules as src/rules.stet words them. They don't show that 
 
 **Only tested:**
 - That the rules mean what the spec says. Small grids are compared with a model that tries every set of walls.
-- That the grades are those of the table. src/reader.tests is a model of someone who reasons by it. The easy and medium solvers have to fill in just what the model does, and it checks each forced move of a made puzzle's suppositions. On grids of up to 25 squares it tries every chain of eight moves, and a verdict's grade, or `too hard`, has to be the model's.
+- That the grades are those of the table. src/grade_model.tests is a model of someone who reasons by it. The easy and medium solvers have to fill in just what the model does, and it checks each forced move of a made puzzle's suppositions. On grids of up to 25 squares it tries every chain of eight moves, and a verdict's grade, or `too hard`, has to be the model's.
 - That turning or mirroring a puzzle doesn't change its grade, and that a true clue never makes it harder.
 - That the maker finds a puzzle at all, and keeps to the limits in NOTES.md on the number and size of hidden lakes.
 - That a seed repeats, also on one core, and that a booklet's puzzles are independent of each other.

@@ -1,9 +1,9 @@
-import ./model
+import ./rules_model
 
 test "small divisions are the model's solutions, and every one of those turns up" {
   var rng = random.new(1), seen = Set<List<Int>>()
   for _ in 0..3000 { seen.add(into_lakes(Grid(3, 2), edit rng)) }
-  expect seen == Set.of(model.all_solutions(3, 2))
+  expect seen == Set.of(rules_model.all_solutions(3, 2))
 }
 
 test "repairs finish on grids of any shape" (seed: u32) {

@@ -1,6 +1,6 @@
+import ./grade_model
 import ./grid { Grid, Side }
 import ./quick_solver
-import ./reader
 import ./samples
 
 fn fails_in_eight(board: Board, move: Move) -> Bool {
@@ -15,7 +15,7 @@ test "a supposition fails just when a reader could find a way to a dead end" {
   for seed in 0..20 {
     (clues, solution) = samples.thinned(Grid(width, height), seed)
     stuck = quick_solver.solve(clues, :medium)
-    sheet = reader.sheet_of(stuck)
+    sheet = grade_model.sheet_of(stuck)
     for move in Set.of(sheet.all_choices().join([])) {
       if move.number != solution[move.square] {
         expect fails_in_eight(stuck, move) == sheet.is_dead_end(move)
@@ -30,7 +30,7 @@ test "it fills in just what a reader of the table would" {
     (clues, solution) = samples.thinned(Grid(width, height), seed)
     progress = solve(clues)
     expect progress.is_complete
-    expect reader.sheet_of(progress.board) == reader.sheet_of(clues).supposed(solution)
+    expect grade_model.sheet_of(progress.board) == grade_model.sheet_of(clues).supposed(solution)
   }
 }
 

@@ -1,6 +1,6 @@
+import ./grade_model
 import ./grid { Side }
-import ./model
-import ./reader
+import ./rules_model
 import ./samples
 
 fn made(grid: Grid, grade: Grade, seed: Int) -> Puzzle {
@@ -10,11 +10,11 @@ fn made(grid: Grid, grade: Grade, seed: Int) -> Puzzle {
 
 test "the model finds just one solution to a small puzzle" {
   (width, height) = each((3, 3), (5, 2), (12, 1))
-  solutions = model.all_solutions(width, height)
+  solutions = rules_model.all_solutions(width, height)
   for seed in 0..10 {
     for grade in Grade.all {
       puzzle = made(Grid(width, height), grade, seed)
-      found = solutions.filter(numbers => model.keeps(numbers, puzzle.clues.cells))
+      found = solutions.filter(numbers => rules_model.keeps(numbers, puzzle.clues.cells))
       expect found == [puzzle.solution]
     }
   }
@@ -26,7 +26,7 @@ test "a puzzle needs its grade's reasoning, and no more" {
   expect not quick_solver.solve(clues, grade).cells.has(none)
   if grade.easier is some(easier) { expect quick_solver.solve(clues, easier).cells.has(none) }
 
-  sheet = reader.sheet_of(clues)
+  sheet = grade_model.sheet_of(clues)
   expect sheet.worked(:easy).cells.has(0) == (grade != :easy)
   expect sheet.worked(:medium).cells.has(0) == (grade == :hard)
 }
@@ -57,7 +57,7 @@ test "the maker gives up on a grid that's too small for the grade" {
 // Tries every set of clues for a tiny grid, which may hide just one lake.
 fn has_a_puzzle(width: Side, height: Side, grade: Grade) -> Bool {
   grid = Grid(width, height)
-  for numbers in model.all_solutions(width, height) {
+  for numbers in rules_model.all_solutions(width, height) {
     for kept in 0..(1 << numbers.size) {
       cells =
         grid.squares().map(at => if (kept >> at) & 1 == 1 { Digit.of(numbers[at]) } else { none })

@@ -1,11 +1,11 @@
 import random
 import ./chart { Chart }
+import ./grade_model
 import ./grid { Grid, Side }
-import ./reader
 import ./samples
 
 fn forced_by_table(board: Board) -> Set<Move>? {
-  lists = reader.sheet_of(board).all_choices()
+  lists = grade_model.sheet_of(board).all_choices()
   if lists.has([]) { none } else { Set.of(lists.filter(moves => moves.size == 1).join([])) }
 }
 

@@ -1,10 +1,10 @@
 import random
 import ./divide
+import ./grade_model
 import ./grid { Grid }
 import ./maker
-import ./model
-import ./reader
 import ./rules { Digit }
+import ./rules_model
 import ./samples
 
 fn solves_to(rows: Str, grade: Grade, expected: Str) -> Bool {
@@ -29,15 +29,15 @@ test "a hidden lake can be what makes a second solution" {
 
 test "whatever the solver writes is in each of the model's solutions" {
   (width, height) = each((3, 3), (5, 2), (12, 1))
-  solutions = model.all_solutions(width, height)
+  solutions = rules_model.all_solutions(width, height)
   var rng = random.new(1)
   for _ in 0..150 {
     source = solutions[rng.below(solutions.size)]
     clues = source.map(number => if rng.chance(0.3) { Digit.of(number) } else { none })
-    expected = solutions.filter(numbers => model.keeps(numbers, clues))
+    expected = solutions.filter(numbers => rules_model.keeps(numbers, clues))
     for grade in Grade.all {
       solved = solve(Board(Grid(width, height), clues), grade)
-      expect expected.all(numbers => model.keeps(numbers, solved.cells))
+      expect expected.all(numbers => rules_model.keeps(numbers, solved.cells))
     }
   }
 }
@@ -54,14 +54,14 @@ test "easy and medium reasoning fill in just what a reader of the table would" {
   grade = each(Grade.easy, :medium)
   for seed in 0..40 {
     board = half_erased(Grid(width, height), seed)
-    expect reader.sheet_of(solve(board, grade)) == reader.sheet_of(board).worked(grade)
+    expect grade_model.sheet_of(solve(board, grade)) == grade_model.sheet_of(board).worked(grade)
   }
 }
 
 // Checks a move that was found by supposing: each of its rivals in some list of choices has to be a
 // dead end. The solver only hints at which forced moves to follow, and the reader checks them.
 fn check_supposition(stuck: Board, written: Move) {
-  sheet = reader.sheet_of(stuck)
+  sheet = grade_model.sheet_of(stuck)
   lists = stuck.grid.squares().flat_map(square => sheet.choices(square, :medium))
   expect lists.any(
     moves => moves.has(written) and moves.all(move => {
@@ -93,7 +93,7 @@ test "a supposition is followed for eight forced moves, and not for nine" {
   move = Move { square: 0, number: 2 }
   row = samples.board("..3..4...3..21")
   forced = chain_to_dead_end(row, move) else panic("it's a dead end")
-  expect forced.size == 8 and reader.sheet_of(row).is_refuted(move, forced)
-  expect not reader.sheet_of(row).is_refuted(move, forced[1..])
+  expect forced.size == 8 and grade_model.sheet_of(row).is_refuted(move, forced)
+  expect not grade_model.sheet_of(row).is_refuted(move, forced[1..])
   expect chain_to_dead_end(samples.board("..3..5....3..21"), move) is none
 }

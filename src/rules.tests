@@ -1,8 +1,8 @@
-import ./model
+import ./rules_model
 
 test "the check agrees with the model on every way to write 1 to 6 in six squares" {
   grid = Grid(3, 2)
-  solutions = Set.of(model.all_solutions(3, 2))
+  solutions = Set.of(rules_model.all_solutions(3, 2))
   for code in 0..6.pow(6) {
     numbers = List.filled_by(6, at => code / 6.pow(at) % 6 + 1)
     expect follows_rules(grid, numbers) == solutions.has(numbers)

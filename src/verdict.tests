@@ -1,10 +1,10 @@
 import random
 import ./grade { Grade }
+import ./grade_model
 import ./grid { Grid, Side }
-import ./model
 import ./move { Move }
-import ./reader
 import ./rules { Digit }
+import ./rules_model
 import ./samples
 
 fn verdict_on(rows: Str) -> Verdict { Verdict.of(samples.board(rows)) }
@@ -26,14 +26,14 @@ test "a second solution counts even if it needs a lake of ten" {
 
 test "the verdict is the model's" {
   (width, height): (Side, Side) = each((3, 3), (2, 5), (12, 1))
-  solutions = model.all_solutions(width, height)
+  solutions = rules_model.all_solutions(width, height)
   var rng = random.new(2)
   for _ in 0..300 {
     source = solutions[rng.below(solutions.size)]
     var clues = source.map(number => if rng.chance(0.35) { Digit.of(number) } else { none })
     if rng.chance(0.3) { clues[rng.below(clues.size)] = Digit(rng.below(9) + 1) }
 
-    expected = solutions.filter(numbers => model.keeps(numbers, clues))
+    expected = solutions.filter(numbers => rules_model.keeps(numbers, clues))
     shown: List<List<Int>> = match Verdict.of(Board(Grid(width, height), clues)) {
       :fit(puzzle) => [puzzle.solution]
       :no_solution => []
@@ -57,7 +57,7 @@ fn grade_of(clues: Board) -> Grade? {
 }
 
 fn grade_by_table(clues: Board, solution: [Int]) -> Grade? {
-  sheet = reader.sheet_of(clues)
+  sheet = grade_model.sheet_of(clues)
   if sheet.worked(:easy).cells == solution { return :easy }
   if sheet.worked(:medium).cells == solution { return :medium }
   if sheet.supposed(solution).cells == solution { :hard } else { none }
