@@ -1,5 +1,3 @@
-import ./board { Board }
-import ./rules { Digit }
 import ./samples
 
 test "the example has the one gold lake that its caption speaks of" {
@@ -11,8 +9,7 @@ test "the example has the one gold lake that its caption speaks of" {
 test "the map isn't the solution of a puzzle that drew the same lakes" {
   grid = Grid(20, 11)
   empty = Booklet { seed: 26, puzzles: [] }
-  clues = Board(grid, scenery(grid, empty).map(number => Digit.of(number)))
-  twin = samples.quickly_solved(clues) else panic("a full grid has one solution")
+  twin = samples.full_puzzle(grid, scenery(grid, empty))
   expect page(Booklet { ..empty, puzzles: [twin] }) != page(empty)
 }
 

@@ -1,8 +1,6 @@
 import random
-import ./board { Board }
 import ./divide
 import ./grid { Grid, Side }
-import ./rules { Digit }
 import ./samples
 import ./title
 
@@ -55,16 +53,14 @@ test "a long title gets smaller type, and so does a footer that could reach its 
 
 fn page_count(book: Booklet) -> Int { render(book).count("<svg y=") }
 
-// Returns an easy puzzle that's all clues.
-fn full_puzzle(side: Side) -> Puzzle {
+fn of_size(side: Side) -> Puzzle {
   grid = Grid(side, side)
   var rng = random.new(1)
-  clues = Board(grid, divide.into_lakes(grid, edit rng).map(number => Digit.of(number)))
-  samples.quickly_solved(clues) else panic("a full grid has one solution")
+  samples.full_puzzle(grid, divide.into_lakes(grid, edit rng))
 }
 
 test "a 30x30 among twelve 7x7s adds at most four pages, wherever it comes" {
-  (small, large) = (List.filled(12, full_puzzle(7)), full_puzzle(30))
+  (small, large) = (List.filled(12, of_size(7)), of_size(30))
   expect page_count(Booklet.of(small)) == 4
   for at in 0..=12 {
     expect page_count(Booklet.of(small[..at] + [large] + small[at..])) <= 8

@@ -29,15 +29,10 @@ test "a hidden lake can be what makes a second solution" {
 
 test "whatever the solver writes is in each of the model's solutions" {
   (width, height) = each((3, 3), (5, 2), (12, 1))
-  solutions = rules_model.all_solutions(width, height)
-  var rng = random.new(1)
-  for _ in 0..150 {
-    source = solutions[rng.below(solutions.size)]
-    clues = source.map(number => if rng.chance(0.3) { Digit.of(number) } else { none })
-    expected = solutions.filter(numbers => rules_model.keeps(numbers, clues))
+  for case in samples.model_cases(Grid(width, height), seed: 1, count: 150, kept: 0.3) {
     for grade in Grade.all {
-      solved = solve(Board(Grid(width, height), clues), grade)
-      expect expected.all(numbers => rules_model.keeps(numbers, solved.cells))
+      solved = solve(case.clues, grade)
+      expect case.solutions.all(numbers => rules_model.keeps(numbers, solved.cells))
     }
   }
 }

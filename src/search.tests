@@ -1,20 +1,10 @@
-import random
 import ./grid { Grid, Side }
-import ./rules { Digit }
-import ./rules_model
 import ./samples
 
 test "the search finds the model's solutions, or two of them" {
   (width, height): (Side, Side) = each((1, 1), (2, 2), (3, 3), (5, 2), (13, 1))
-  solutions = rules_model.all_solutions(width, height)
-  var rng = random.new(1)
-  for _ in 0..300 {
-    source = solutions[rng.below(solutions.size)]
-    var clues = source.map(number => if rng.chance(0.4) { Digit.of(number) } else { none })
-    if rng.chance(0.5) { clues[rng.below(clues.size)] = Digit(rng.below(9) + 1) }
-
-    expected = solutions.filter(numbers => rules_model.keeps(numbers, clues))
-    findings = run(Board(Grid(width, height), clues))
+  for case in samples.model_cases(Grid(width, height), seed: 1, count: 300, kept: 0.4, slip: 0.5) {
+    (findings, expected) = (run(case.clues), case.solutions)
     expect Set.of(findings.solutions).size == findings.solutions.size == min(expected.size, 2)
     expect findings.solutions.all(numbers => expected.has(numbers))
     expect findings.is_complete or expected.size > 1

@@ -1,10 +1,7 @@
-import random
 import ./grade { Grade }
 import ./grade_model
 import ./grid { Grid, Side }
 import ./move { Move }
-import ./rules { Digit }
-import ./rules_model
 import ./samples
 
 fn verdict_on(rows: Str) -> Verdict { Verdict.of(samples.board(rows)) }
@@ -26,15 +23,9 @@ test "a second solution counts even if it needs a lake of ten" {
 
 test "the verdict is the model's" {
   (width, height): (Side, Side) = each((3, 3), (2, 5), (12, 1))
-  solutions = rules_model.all_solutions(width, height)
-  var rng = random.new(2)
-  for _ in 0..300 {
-    source = solutions[rng.below(solutions.size)]
-    var clues = source.map(number => if rng.chance(0.35) { Digit.of(number) } else { none })
-    if rng.chance(0.3) { clues[rng.below(clues.size)] = Digit(rng.below(9) + 1) }
-
-    expected = solutions.filter(numbers => rules_model.keeps(numbers, clues))
-    shown: List<List<Int>> = match Verdict.of(Board(Grid(width, height), clues)) {
+  for case in samples.model_cases(Grid(width, height), seed: 2, count: 300, kept: 0.35, slip: 0.3) {
+    expected = case.solutions
+    shown: List<List<Int>> = match Verdict.of(case.clues) {
       :fit(puzzle) => [puzzle.solution]
       :no_solution => []
       :several(first, second) => [first, second]
