@@ -178,6 +178,42 @@ test "a seed makes the puzzles that it always has" with scenarios {
   })
 }
 
+test "a negative seed makes the puzzles that it always has, however the grades are given"
+    with scenarios {
+  with_tool(() => {
+    expect printed(
+      "--text --seed -4 --count 1 --width 5 --height 4 --grade hard --grade easy --grade hard"
+    ) == """
+      Lakes of the Right Size, seed -4
+
+      Puzzle 1, easy
+      .  2  8  .  .
+      6  8  .  .  .
+      .  8  3  .  8
+      .  .  .  .  .
+
+      Puzzle 2, hard
+      9  .  .  .  3
+      .  1  .  .  .
+      3  .  .  .  9
+      3  3  .  .  9
+
+      Key 1
+      2  2  8  8  8
+      6  8  8  3  8
+      6  8  3  3  8
+      6  6  6  6  1*
+
+      Key 2
+      9  9  9  3  3
+      9  1  9  9  3
+      3  4* 4* 9  9
+      3  3  4* 4* 9
+
+      """
+  })
+}
+
 test "--out saves what would have been printed" with scenarios {
   with_tool(() => {
     expect printed("-s 1 -n 1 --width 4 -o old") == ""
@@ -190,6 +226,14 @@ test "a grid that's too small for its grade is an error, and leaves the file alo
     stderr = "lakes: found no hard puzzle of size 1x1, so try a larger grid\n"
     expect run_command("-g hard -n 1 --width 1 -o old") == CommandResult { exit_code: 1, stderr }
     expect read_file("old") == "an earlier booklet"
+  })
+}
+
+test "the first grade that a grid is too small for is the one that's named" with scenarios {
+  with_tool(() => {
+    stderr = "lakes: found no medium puzzle of size 2x2, so try a larger grid\n"
+    expect run_command("--text --seed 1 --count 1 --width 2")
+      == CommandResult { exit_code: 1, stderr }
   })
 }
 

@@ -100,3 +100,16 @@ test "a puzzle that needs eight forced moves is hard, and one that needs nine is
       == CommandResult { exit_code: 1, stdout }
   })
 }
+
+test "a puzzle that the search gives up on is undecided, and the rest are still judged"
+    with scenarios {
+  set_time_limit(120s)
+  with_tool(() => {
+    write_file(
+      "sparse.txt",
+      ". . 6 . . .\n. . . . 5 .\n. 7 . . 8 .\n. 9 . . . .\n. . . . . .\n. . . 4 . .\n\n1\n",
+    )
+    stdout = "sparse.txt:1: undecided\nsparse.txt:8: easy, 0 hidden\n"
+    expect run_command("--check --from sparse.txt") == CommandResult { exit_code: 1, stdout }
+  })
+}

@@ -111,3 +111,65 @@ test "a title that looks like a row is skipped, and puzzles of one row aren't" w
       == [4, 7, 9, 12, 14].map(line => "rows.txt:{line}: easy, 0 hidden\n").join("")
   })
 }
+
+test "a whole booklet's title is skipped, even if it has a blank square" with scenarios {
+  with_tool(() => {
+    write_file(
+      "whole.txt",
+      "3 . .\n\nPuzzle 1, easy\n4 4 . .\n. 4 . 1\n1 . . .\n\nPuzzle 2, easy\n2 .\n\nKey 1\n1\n",
+    )
+    expect printed("--from whole.txt --text") == """
+      Lakes of the Right Size
+
+      Puzzle 1, easy
+      2  .
+
+      Puzzle 2, hard
+      4  4  .  .
+      .  4  .  1
+      1  .  .  .
+
+      Key 1
+      2  2
+
+      Key 2
+      4  4  6* 6*
+      4  4  6* 1
+      1  6* 6* 6*
+
+      """
+  })
+}
+
+test "a row before a title, under an empty key or after a Lakes heading is a puzzle"
+    with scenarios {
+  with_tool(() => {
+    write_file("first.txt", "3 . .\n\nPuzzle 1, hard\n\nPuzzle 1, easy\n2  .\n\nKey 1\n2  2\n")
+    write_file("gap.txt", "\u{feff}Key 1\n \t\n1 2 .\nKey 2\n9* x\nLakes\n. 3 .\n")
+    stdout = """
+      first.txt:1: easy, 0 hidden
+      first.txt:6: easy, 0 hidden
+      gap.txt:3: easy, 0 hidden
+      gap.txt:7: medium, 0 hidden
+
+      """
+    stderr = "gap.txt:7: same solution as first.txt:1\n"
+    expect run_command("--check --from first.txt --from gap.txt")
+      == CommandResult { exit_code: 0, stdout, stderr }
+  })
+}
+
+test "standard input has no puzzle the second time" with scenarios {
+  with_tool(() => {
+    expect run_command("--check --from - --from -", input: "2 . 2\n")
+      == CommandResult { exit_code: 2, stderr: "lakes: -: it has no puzzle\n" }
+  })
+}
+
+test "a grid that's too tall is refused at its 31st row" with scenarios {
+  with_tool(() => {
+    write_file("tall.txt", "Puzzle 1\n{".\n".repeat(32)}")
+    stderr = "lakes: tall.txt:32: a grid's side can't be over 30 squares\n"
+    expect run_command("--check --from tall.txt") == CommandResult { exit_code: 2, stderr }
+  })
+}

@@ -109,6 +109,14 @@ test "puzzles that share a solution stay in the booklet" with scenarios {
   })
 }
 
+test "the warnings come before the verdicts that stop a booklet" with scenarios {
+  with_tool(() => {
+    stderr = "-:5: same solution as -:3\n-:1: no solution\n"
+    expect run_command("--from - --text", input: "2 . 2\n\n3 . .\n\n. . 3\n")
+      == CommandResult { exit_code: 1, stderr }
+  })
+}
+
 test "a file that's given twice has the same solutions as itself" with scenarios {
   with_tool(() => {
     write_file("one", "3 . .\n")
