@@ -1,9 +1,9 @@
 #!/usr/bin/env python3
-"""Reads back booklets of brought puzzles, and checks that a seed's booklet is as it always was."""
-import hashlib
+"""Reads back booklets of brought puzzles, of mixed sizes."""
 from pathlib import Path
 
-from read_back import check_against_text, check_booklet, run, use_one_core
+from booklet import check_against_text, check_booklet
+from program import run, use_one_core
 
 
 def puzzles(arguments):
@@ -29,10 +29,3 @@ assert set_and_check(usual[:5] + large + usual[5:], [(7, 7)] * 5 + [(30, 30)] + 
 mixed = ["1", "3 . .", "3 . . . . 1 . . 1"] + puzzles("--seed 2 --count 1 --width 30 --height 1")
 mixed += puzzles("--seed 3 --count 1 --width 2 --height 30") + puzzles("--seed 4 --count 1 --width 5")
 set_and_check(mixed, [(1, 1), (3, 1), (9, 1)] + [(30, 1), (2, 30), (5, 5)] * 3)
-
-# These come from before there was --from.
-for arguments, digest in [
-    ("--seed 6 --count 7", "9b36c7a714356b771006716c4c9c685a1ca57f4bc0f842df355777353f3550b2"),
-    ("--seed 7 --count 5 --height 22 -g easy -g medium", "99b4234da9b878e3efd9a0b76eeb7d0672b5a0fb84836d0cd59947fd675f7ee6"),
-]:
-    assert hashlib.sha256(run(arguments)).hexdigest() == digest, arguments

@@ -1,5 +1,5 @@
 #!/usr/bin/env python3
 """Reads back the largest grids. They're slow to make, so this runs beside read_back.py."""
-from read_back import check_booklet
+from booklet import check_booklet
 
 check_booklet("--seed 4 --count 1 --width 30", [(30, 30)] * 3)

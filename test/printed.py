@@ -1,27 +1,22 @@
 #!/usr/bin/env python3
 """Prints a long booklet to PDF in Chromium, and checks where its text lands on each sheet."""
-import os
 import re
-import shutil
-import subprocess
-import sys
 import zlib
 from pathlib import Path
 from xml.etree import ElementTree
 
+import chromium
 from paper import ASCENT, DESCENT, SVG, Paper
-from read_back import run
+from program import run
 
 MM_PER_POINT = 25.4 / 72
 TOLERANCE = 0.5  # In millimeters. A browser rounds a sheet's size to its pixels.
 
 
-def printed_sheets(browser, svg):
+def printed_sheets(svg):
     """Yields each sheet's width and height in mm, and the PDF's commands that draw it."""
     Path("booklet.svg").write_bytes(svg)
-    flags = "--headless --no-sandbox --no-pdf-header-footer --user-data-dir=profile --print-to-pdf=booklet.pdf"
-    address = Path("booklet.svg").resolve().as_uri()
-    subprocess.run([browser, *flags.split(), address], check=True, capture_output=True, timeout=120)
+    chromium.open_file("booklet.svg", "--no-pdf-header-footer", "--print-to-pdf=booklet.pdf")
 
     objects = dict(re.findall(rb"(\d+) 0 obj\n(.*?)\nendobj", Path("booklet.pdf").read_bytes(), re.S))
     for sheet in objects.values():
@@ -56,16 +51,13 @@ def modeled_baselines(paper, page):
             yield baseline - paper.frames[page].top
 
 
-browser = shutil.which("chromium")
-if not browser:
-    Path(os.environ["SKIP_FILE"]).write_text("chromium isn't installed")
-    sys.exit()
+chromium.skip_if_missing()
 
 # These puzzles are quick to make, and each needs a page of its own.
 svg = run("--seed 1 --grade easy --count 100 --width 2 --height 30")
 root = ElementTree.fromstring(svg)
 paper, pages = Paper(root), root.findall(SVG + "svg")
-sheets = list(printed_sheets(browser, svg))
+sheets = list(printed_sheets(svg))
 assert len(sheets) == len(pages) > 150
 
 for number, (page, (width, height, commands)) in enumerate(zip(pages, sheets), start=1):

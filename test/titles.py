@@ -2,13 +2,13 @@
 """Opens titled booklets in Chromium, and measures their titles and footers in real fonts."""
 import html
 import json
-import os
 import re
-import shutil
 import subprocess
-import sys
 import unicodedata
 from pathlib import Path
+
+import chromium
+from program import PROGRAM
 
 # Each booklet is measured in its own fonts, and in the wide ones that a browser may fall back on.
 # Lengths are in tenths of a millimeter.
@@ -41,24 +41,19 @@ SEED = -2**63  # The longest.
 
 def booklet(title):
     arguments = ["-g", "easy", "-n", "1", "--width", "3", "--seed", str(SEED), "--title", title]
-    return subprocess.check_output([os.environ["PROGRAM"], *arguments]).decode()
+    return subprocess.check_output([PROGRAM, *arguments]).decode()
 
 
-def measure(browser, titles):
+def measure(titles):
     """Returns each title twice, with what the browser made of it in each pair of fonts."""
     booklets = json.dumps([booklet(title) for title in titles]).replace("<", "\\u003c")
     Path("titles.html").write_text(f"<!doctype html><body><script>const booklets = {booklets};{MEASURE}</script>")
-    flags = "--headless --no-sandbox --user-data-dir=profile --dump-dom"
-    address = Path("titles.html").resolve().as_uri()
-    page = subprocess.run([browser, *flags.split(), address], check=True, capture_output=True, timeout=120)
-    report = json.loads(html.unescape(re.search("<body>(.*)</body>", page.stdout.decode(), re.S)[1]))
+    page = chromium.open_file("titles.html", "--dump-dom")
+    report = json.loads(html.unescape(re.search("<body>(.*)</body>", page, re.S)[1]))
     return zip([title for title in titles for _ in range(2)], report, strict=True)
 
 
-browser = shutil.which("chromium")
-if not browser:
-    Path(os.environ["SKIP_FILE"]).write_text("chromium isn't installed")
-    sys.exit()
+chromium.skip_if_missing()
 
 fitting = ["1", "Lakes of the Right Size", "Puzzles for June", "Åland, Öland, Småland", "Озёра для Маши", "No.   7", "Ἥρα"]
 markup = ['Lakes & <Ponds>, "Vol. 2"', "</title></text><script>x()</script>", "<!-- ]]> &amp; &#60; '", "\uffff"]
@@ -74,7 +69,7 @@ marked = [letter for letter in greek if unicodedata.decomposition(letter)]
 long += [unicodedata.normalize("NFD", letter) * 10 for letter in marked]
 letters += marked
 
-for title, seen in measure(browser, fitting + markup + [letter * 40 for letter in letters] + long):
+for title, seen in measure(fitting + markup + [letter * 40 for letter in letters] + long):
     cover, footer, number = seen["title"], seen["footer"], seen["number"]
     words = title.replace("\uffff", "\ufffd")
     assert set(seen["tags"]) == {"svg", "title", "style", "rect", "path", "g", "text"}, seen

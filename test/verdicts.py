@@ -1,13 +1,13 @@
 #!/usr/bin/env python3
-"""Checks the built program's verdicts with read_back.py's search, and that it seldom gives up."""
-import os
+"""Checks the built program's verdicts with lakes.py's search, and that it seldom gives up."""
 import random
 import re
 import subprocess
 from collections import Counter
 from itertools import islice
 
-from read_back import cells_in, lake_at, run, solutions
+from lakes import lake_at, solutions
+from program import PROGRAM, cells_in, run
 
 rng = random.Random(1)
 
@@ -68,7 +68,7 @@ def judged(puzzles):
         "Puzzle" + "".join(("\n" if x == 0 else " ") + cell for (x, _), cell in cells.items()) + "\n"
         for cells in puzzles
     )
-    command = [os.environ["PROGRAM"], "--check", "--from", "-"]
+    command = [PROGRAM, "--check", "--from", "-"]
     outcome = subprocess.run(command, input=text, capture_output=True, text=True, timeout=120)
     reports = re.findall(r"-:\d+: (.*)\n([^-]*)", outcome.stdout)
     assert outcome.returncode == (not all(verdict.endswith("hidden") for verdict, _ in reports))
