@@ -39,8 +39,9 @@ None.
 - Standard input can be read once, so a second `--from -` has no puzzle.
 
 ### Verdicts
-- The search gives up after 30 million units of work. Looking at a square costs 20 + n² + n³/20 units, where n is its number or 0, and a guess costs one for each square of the grid.
-- Trying every supposition gives up after 30 million units of its own: 2 for each square that a move may affect, n² more for a lake of n, and 40 more for a square of a gap.
+- The search gives up after 30 million units of work, which take about a second. Looking at a square costs 20 + n² + n³/20 units, where n is its number or 0, and a guess costs one for each square of the grid.
+- The full solver gives up after 30 million units of its own, which take about two seconds: 2 for each square that a move may affect, n² more for a lake of n, and 40 more for a square of a gap.
+- The quick solver has no limit, and has taken up to two seconds on a 30×30. On 25 squares or fewer, where nothing has a limit, the slowest search and the slowest full solve that have been found each took under a second.
 - When unfit puzzles stop a booklet, their verdicts on standard error are just as `--check` prints them, with their solutions. Warnings about the same solution come first.
 - A solution that's turned or mirrored doesn't count as the same one.
 
