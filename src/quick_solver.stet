@@ -81,13 +81,21 @@ fn chain_to_dead_end(board: Board, move: Move) -> List<Move>? {
   trial.write(move)
   for link in 0..max_chain + 1 {
     invariant Board.write.calls.size == chain.size
+
+    // Only forced moves are written, so the trial keeps each solution that has the supposed one.
     invariant every numbers: List<Int> {
       if board.is_solved_by(numbers) and move.is_in(numbers) { trial.is_solved_by(numbers) }
     }
 
     written = chain.get(link)?.square else break
     for square in [written] + board.grid.neighbors[written] {
+      // Each move that's written joins the chain, so the chain's limit bounds them.
       invariant Board.write.calls.size == chain.size
+
+      // Saying this again saves the prover a long search.
+      invariant every numbers: List<Int> {
+        if board.is_solved_by(numbers) and move.is_in(numbers) { trial.is_solved_by(numbers) }
+      }
 
       moves = choices.by_counting(trial, square) else continue
       if moves.is_empty() { return chain.split_off(1) }

@@ -23,7 +23,6 @@ pub fn Supposer.survivors(edit self, square: Int) -> List<Move>? {
   candidates = try choices.by_counting(@board(), square)
   var survivors = List<Move>()
   for at, move in candidates {
-    invariant @board() == (old self).board()
     invariant every numbers: List<Int> {
       every i in 0..at {
         if @board().is_solved_by(numbers) and candidates[i].is_in(numbers) {

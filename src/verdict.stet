@@ -34,7 +34,7 @@ pub fn Verdict.of(clues: Board) -> Verdict {
     progress.is_complete and progress.board.cells.has(none)
   }
 
-  // Clues that a grade finishes are fit, however long a search of them would take.
+  // Clues that the quick solver finishes are fit, however long a search of them would take.
   quick = Attempt.quick(clues)
   if Puzzle.of(quick) is some(solved) { return :fit(solved) }
 
